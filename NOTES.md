@@ -1,0 +1,22 @@
+# Notes
+
+## Open questions
+SPEC.md leaves these open. Each has the answer that the program uses today.
+
+- **May a roster end while rest is still owed?** Yes. The debt passes to the next roster, which is
+  how rest comes to be owed at a start. A run that's still short of its `at least` passes on too.
+- **How does the coordinator say what's owed at the start?** She lists the days that came before,
+  and the program works it out. She can't type a debt, or a state's number, which would mean
+  something else as soon as a rule changed.
+- **What if those earlier days broke a rule,** as when weather keeps someone offshore? The breach is
+  reported and the roster is still planned. A breach cancels no debt.
+- **Do debts add up?** No. If a second run ends while days are owed under the same rule, the count
+  starts again at the full number. One day of rest counts toward every rule that's owed rest.
+
+## Rules that must always hold
+1. The table accepts exactly the rosters that my written rules accept.
+2. I'm offered a duty for a blank day only if the whole roster can still be completed with it.
+3. No duty that would complete the roster is kept from me.
+4. Rest owed at the start of a roster is never forgotten.
+5. The table is as small as it can be: no two states have the same future choices.
+6. A line that the program doesn't understand is refused, and never skipped.
