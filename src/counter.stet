@@ -1,0 +1,41 @@
+// Each rule as a counter machine: two small numbers stand in for all the days that have gone by.
+import ./rules { Duty, FollowUp, Rule }
+
+pub type Count = Int where it >= 0
+
+// The default is for someone who's fresh, with no run under way and nothing owed.
+pub data Counter {
+  // The current run's length, which stops rising at the length that the rule names.
+  run: Count = 0,
+  owed: Count = 0,  // The days of follow-up that are left from a run that has ended.
+}
+
+// Returns the days that are owed on the morning of `duty`, which may itself end the run.
+fn due(follow_up: FollowUp, counter: Counter, duty: Duty) -> Count {
+  ends_run = counter.run >= follow_up.run.days and not follow_up.run.duties.has(duty)
+  if ends_run { follow_up.days } else { counter.owed }
+}
+
+pub fn allows(rule: Rule, counter: Counter, duty: Duty) -> Bool {
+  match rule {
+    :at_most(run) => not run.duties.has(duty) or counter.run < run.days
+    :at_least(run) => run.duties.has(duty) or counter.run == 0 or counter.run >= run.days
+    :follow_up(follow_up) => not follow_up.held_back.has(duty) or due(follow_up, counter, duty) == 0
+  }
+}
+
+// Counts a day, even one that the rule doesn't allow, since that can happen before a roster starts.
+pub fn step(rule: Rule, counter: Counter, duty: Duty) -> Counter {
+  limit = rule.run()
+  run = if limit.duties.has(duty) { min(counter.run, limit.days - 1) + 1 } else { 0 }
+  :follow_up(follow_up) = rule else return Counter { run }
+  owed = due(follow_up, counter, duty)
+  Counter { run, owed: if owed > 0 and follow_up.owed.has(duty) { owed - 1 } else { owed } }
+}
+
+// Returns the counter of someone who was fresh, and then had these days.
+pub fn after(rule: Rule, days: [Duty]) -> Counter {
+  var counter = Counter {}
+  for duty in days { counter = step(rule, counter, duty) }
+  counter
+}
