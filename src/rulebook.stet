@@ -1,0 +1,170 @@
+// Reads a rules file. README.md describes its language.
+import unicode
+import ./rules { Duties, FollowUp, Rule, Run }
+import ./words { Line, Mistake, Words }
+
+pub type Rulebook {
+  pub readonly duties: List<Text> = [],
+  pub readonly rules: List<Rule> = [],
+  sources: List<Line> = [],          // The line that each rule came from.
+  names: Map<Text, Duties> = Map(),  // Each duty and each group.
+}
+
+const keywords: List<Text> = [
+  "after", "and", "at", "before", "between", "duties", "fresh", "in", "means", "or", "take",
+]
+
+pub fn parse(text: Str) -> Rulebook {
+  var book = Rulebook {}
+  for line in words.lines(text) {
+    var words_left = Words(line.number, line.text)
+    for rule in book.read_line(edit words_left) {
+      book.rules.push(rule)
+      book.sources.push(line)
+    }
+
+    words_left.demand_end()
+  }
+
+  if book.duties.is_empty() {
+    fail Mistake { line: none, message: "there's no \"duties\" line" }
+  }
+
+  book
+}
+
+// Returns a rule's line number and its words, for a message.
+pub fn Rulebook.cite(self, rule: Size) -> Text {
+  source = @sources[rule]
+  "line {source.number} ({source.text})"
+}
+
+// Reads the name of one duty or one group.
+pub fn Rulebook.read_name(self, edit line: Words) -> Duties {
+  duties =
+    @names.get(line.peek() else "") else fail line.expected("one of {@names.keys().join(", ")}")
+  line.skip()
+  duties
+}
+
+// Returns the rules that a line states. A line that defines names states none.
+fn Rulebook.read_line(edit self, edit line: Words) -> List<Rule> {
+  if @duties.is_empty() {
+    @read_duty_list(edit line)
+    return []
+  }
+
+  if line.accept("at") { return [@read_run_limit(edit line)] }
+  if line.accept("after") { return [@read_after(edit line)] }
+  if line.accept("between") { return @read_between(edit line) }
+  @read_group(edit line)
+  []
+}
+
+// duties day night travel rest
+fn Rulebook.read_duty_list(edit self, edit line: Words) {
+  line.demand("duties")
+  loop {
+    name = @read_new_name(edit line)
+    @names[name] = [@duties.size]
+    @duties.push(name)
+    if line.peek() is none { return }
+  }
+}
+
+// offshore means day or night
+fn Rulebook.read_group(edit self, edit line: Words) {
+  var ahead = copy line
+  ahead.skip()
+  if not ahead.accept("means") {
+    fail line.expected(`"at most", "at least", "after", "between" or "NAME means"`)
+  }
+
+  name = @read_new_name(edit line)
+  line.demand("means")
+  @names[name] = @read_duties(edit line)
+}
+
+// at most 14 offshore in a row
+fn Rulebook.read_run_limit(self, edit line: Words) -> Rule {
+  is_upper = line.accept("most")
+  if not is_upper and not line.accept("least") { fail line.expected(`"most" or "least"`) }
+  days = line.days()
+  run = Run { days, duties: @read_duties(edit line) }
+  line.demand("in a row")
+  if is_upper { :at_most(run) } else { :at_least(run) }
+}
+
+// after 3 night take 2 rest before offshore
+fn Rulebook.read_after(self, edit line: Words) -> Rule {
+  run_days = line.days_or_one()
+  run = Run { days: run_days, duties: @read_duties(edit line) }
+  line.demand("take")
+  days = line.days()
+  owed = @read_duties(edit line)
+  held_back = if line.accept("before") { @read_duties(edit line) } else { @all_but(owed) }
+  @follow_up(line, FollowUp { run, days, owed, held_back })
+}
+
+// between offshore and rest take 1 travel
+fn Rulebook.read_between(self, edit line: Words) -> List<Rule> {
+  first = @read_duties(edit line)
+  line.demand("and")
+  second = @read_duties(edit line)
+  line.demand("take")
+  days = line.days()
+  owed = @read_duties(edit line)
+  [
+    @follow_up(line, FollowUp {
+      run: Run { duties: first, days: 1 },
+      days,
+      owed,
+      held_back: second,
+    }),
+    @follow_up(line, FollowUp {
+      run: Run { duties: second, days: 1 },
+      days,
+      owed,
+      held_back: first,
+    }),
+  ]
+}
+
+fn Rulebook.follow_up(self, line: Words, follow_up: FollowUp) -> Rule {
+  if follow_up.owed.first_where(duty => follow_up.held_back.has(duty)) is some(duty) {
+    fail line.mistake("{@duties[duty]} would have to be taken before itself")
+  }
+
+  :follow_up(follow_up)
+}
+
+// day or night
+fn Rulebook.read_duties(self, edit line: Words) -> Duties {
+  var duties = @read_name(edit line)
+  while line.accept("or") { duties.append(@read_name(edit line)) }
+  duties.sort()
+  duties.dedup()
+  duties
+}
+
+fn Rulebook.read_new_name(self, edit line: Words) -> Text {
+  name: Text = line.peek() else ""
+  if not is_name(name) { fail line.expected("a name, which begins with a letter") }
+  if keywords.has(name) {
+    fail line.mistake("\"{name}\" is a word of the rules, so it can't be a name")
+  }
+
+  if @names.has(name) { fail line.mistake("\"{name}\" is already defined") }
+  line.skip()
+  name
+}
+
+fn is_name(word: Str) -> Bool {
+  first = word.chars.first() else return false
+  unicode.is_letter(first)
+    and word.chars.all(c => unicode.is_letter(c) or c is '0'..='9' | '-' | '_')
+}
+
+fn Rulebook.all_but(self, excluded: Duties) -> Duties {
+  List.filled_by(@duties.size, duty => Size(duty)).filter(duty => not excluded.has(duty))
+}

@@ -1,0 +1,85 @@
+const heading = "duties day night travel rest\noffshore means day or night\n"
+
+fn rules_of(line: Str) -> List<Rule> { parse(heading + line).rules }
+
+fn follow_up(run: Run, days: Int, owed: Duties, held_back: Duties) -> Rule {
+  :follow_up(FollowUp { run, days, owed, held_back })
+}
+
+fn complaint(line: Str) -> Text {
+  _ = parse(heading + line) catch mistake { return "{mistake.line else 0}: {mistake.message}" }
+  "accepted"
+}
+
+test "limits on runs" {
+  expect rules_of("at most 14 offshore in a row") == [:at_most(Run { duties: [0, 1], days: 14 })]
+  expect rules_of("at least 2 rest or night or offshore in a row")
+    == [:at_least(Run { duties: [0, 1, 3], days: 2 })]
+}
+
+test "a follow-up holds back every other duty, unless it names some" {
+  expect rules_of("after night take 2 rest")
+    == [follow_up(Run { duties: [1], days: 1 }, 2, [3], [0, 1, 2])]
+  expect rules_of("after 3 night, take 2 rest before offshore")
+    == [follow_up(Run { duties: [1], days: 3 }, 2, [3], [0, 1])]
+}
+
+test "between is a follow-up in each direction" {
+  expect rules_of("between offshore and rest take 2 travel") == rules_of(
+    "after offshore take 2 travel before rest\nafter rest take 2 travel before offshore"
+  )
+}
+
+test "case, comments, a byte-order mark and any line ending" {
+  book = parse("\u{feff}Duties Día, REST\r\n\r\n# why\rAt most 2 DÍA in a row  # note\n")
+  expect book.duties == ["día", "rest"]
+  expect book.rules == [:at_most(Run { duties: [0], days: 2 })]
+  expect book.cite(0) == "line 4 (At most 2 DÍA in a row)"
+}
+
+test complaint {
+  "at most 2 nights in a row"              => `3: expected one of day, night, travel, rest, offshore, but found "nights"`
+  "at most 0 night in a row"               => `3: expected at least 1 day, but found "0"`
+  "at most 99999999999999999999 day"       => `3: expected a number of days, but found "99999999999999999999"`
+  "at most 2 night"                        => `3: expected "in a row", but nothing follows`
+  "at most 2 night in a row or so"         => `3: expected the end of the line, but found "or"`
+  "at best 2 night in a row"               => `3: expected "most" or "least", but found "best"`
+  "after -1 night take 2 rest"             => `3: expected at least 1 day, but found "-1"`
+  "after night take rest"                  => `3: expected a number of days, but found "rest"`
+  "after night take 1 day before offshore" => "3: day would have to be taken before itself"
+  "between day and rest take 1 day"        => "3: day would have to be taken before itself"
+  "offshore means day"                     => `3: "offshore" is already defined`
+  "fresh means rest"                       => `3: "fresh" is a word of the rules, so it can't be a name`
+  "2nd means rest"                         => `3: expected a name, which begins with a letter, but found "2nd"`
+  "never night"                            => `3: expected "at most", "at least", "after", "between" or "NAME means", but found "never"`
+}
+
+test "the duties come first" {
+  expect parse("# nothing") fails Mistake { line: none, .. }
+  expect parse("duties") fails Mistake { line: some(1), .. }
+  expect parse("duties day day") fails Mistake { line: some(1), .. }
+  expect parse("at most 2 day in a row") fails Mistake { line: some(1), .. }
+}
+
+const vocabulary = "at most least after between and take before in a row or means 1 0 day rest x ,"
+
+test "a line with a word changed is understood or refused, and never skipped" (
+  place: u8,
+  choice: u8,
+) {
+  choices = vocabulary.words().list()
+  var line = each(
+    "at most 14 offshore or travel in a row",
+    "after 3 night take 2 rest before offshore",
+    "between offshore and rest take 1 travel",
+  )
+    .words()
+    .list()
+  line[Int(place) % line.size] = choices[Int(choice) % choices.size]
+  book = parse(heading + line.join(" ")) catch mistake {
+    expect mistake.line == 3
+    return
+  }
+
+  expect not book.rules.is_empty()
+}

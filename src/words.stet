@@ -1,0 +1,71 @@
+// Reads a line of a rules file or a roster, a word at a time. Case doesn't matter, a comma counts
+// as a space, and # begins a comment.
+import unicode
+import ./rules { Days }
+
+pub data Mistake { line: Int?, message: Text }
+
+pub data Line { number: Int, text: Text }
+
+// Returns the lines that say something, without their comments.
+pub fn lines(text: Str) -> List<Line> {
+  var found = List<Line>()
+
+  // A bare CR has to end a line too, or a comment could swallow the rules that follow it.
+  for index, line in text.trim_prefix("\u{feff}")
+      .replace("\r\n", "\n")
+      .replace("\r", "\n")
+      .lines() {
+    content = unicode.trim(line.cut('#').0)
+    if not content.is_empty() { found.push(Line { number: index + 1, text: content }) }
+  }
+
+  found
+}
+
+pub type Words { line: Int, words: List<Text>, at: Size = 0 }
+
+pub fn Words.new(line: Int, text: Str) -> Words {
+  Words { line, words: text.replace(",", " ").words().map(word => unicode.lower(word)) }
+}
+
+pub fn Words.peek(self) -> Str? { @words.get(@at) }
+
+pub fn Words.skip(edit self) { @at += 1 }
+
+pub fn Words.mistake(self, message: Str) -> Mistake { Mistake { line: @line, message } }
+
+pub fn Words.expected(self, what: Str) -> Mistake {
+  found = if @peek() is some(word) { "found \"{word}\"" } else { "nothing follows" }
+  @mistake("expected {what}, but {found}")
+}
+
+// Passes over `word` if it comes next, and returns whether it did.
+pub fn Words.accept(edit self, word: Str) -> Bool {
+  if @peek() != word { return false }
+  @skip()
+  true
+}
+
+pub fn Words.demand(edit self, phrase: Str) {
+  for word in phrase.words() {
+    if not @accept(word) { fail @expected("\"{phrase}\"") }
+  }
+}
+
+pub fn Words.demand_end(self) {
+  if @peek() is not none { fail @expected("the end of the line") }
+}
+
+pub fn Words.days(edit self) -> Days {
+  number = @peek()?.to_int() else fail @expected("a number of days")
+  days = Days.of(number) else fail @expected("at least 1 day")
+  @skip()
+  days
+}
+
+// Reads a number of days that may be left out, and then means 1.
+pub fn Words.days_or_one(edit self) -> Days {
+  is_number = @peek()?.get(0) is some('0'..='9' | '-' | '+')
+  if is_number { @days() } else { 1 }
+}
