@@ -1,6 +1,7 @@
 // A slow, plain reading of the rules that looks at whole runs and has no counters, and random rules
 // to try it on. It calls none of the program's functions.
 import random
+import ./lookup { State, Table }
 import ./rules { Duties, Duty, FollowUp, Rule, Run }
 
 pub const duty_count = 3
@@ -39,6 +40,13 @@ pub fn accepts(rules: [Rule], past: [Duty], roster: [Duty]) -> Bool {
     if rules.any(rule => is_broken_on(rule, days, day)) { return false }
   }
 
+  true
+}
+
+// Returns true if a finger can follow the roster through the table.
+pub fn follows(lookup_table: Table, start: State, roster: [Duty]) -> Bool {
+  var state = start
+  for duty in roster { state = lookup_table.rows[state][duty] else return false }
   true
 }
 
