@@ -1,0 +1,76 @@
+import random
+import ./model
+import ./product
+
+// Returns whether each pair of states accepts different rosters, by the textbook's table filling.
+fn differences(rows: [Row]) -> List<List<Bool>> {
+  var differs = List.filled(rows.size, List.filled(rows.size, false)), is_changing = true
+  while is_changing {
+    is_changing = false
+    for a in 0..rows.size {
+      for b in 0..rows.size {
+        for duty in 0..rows[a].size {
+          differ = match (rows[a][duty], rows[b][duty]) {
+            (some(next_a), some(next_b)) => differs[next_a][next_b]
+            (none, none) => false
+            else => true
+          }
+
+          if differ and not differs[a][b] {
+            differs[a][b] = true
+            is_changing = true
+          }
+        }
+      }
+    }
+  }
+
+  differs
+}
+
+fn expect_minimal_and_equivalent(full: Table) {
+  small = minimize(full)
+
+  // With the two tables end to end, the states of one can be compared with those of the other.
+  offset = small.rows.size
+  moved = full.rows.map(row => row.map(cell => cell.map(state => State(state + offset))))
+  differs = differences(small.rows + moved)
+  for index, start in full.starts { expect not differs[small.starts[index]][start + offset] }
+  for a in 0..offset {
+    for b in 0..a { expect differs[a][b] }
+  }
+}
+
+test "states with the same future become one" {
+  full = Table { duty_count: 2, rows: [[1, 2], [none, 0], [none, 0]], starts: [0, 2] }
+  expect minimize(full) == Table { duty_count: 2, rows: [[1, 1], [none, 0]], starts: [0, 1] }
+}
+
+test "states that only differ far ahead stay apart" {
+  chain: List<Row> = List.filled_by(500, state => [State(state + 1)])
+  full = Table { duty_count: 1, rows: chain + [[none]], starts: [0] }
+  expect minimize(full) == full
+}
+
+test "a table of rules is merged as far as it can be, and no further" (seed: u64) {
+  var rng = random.new(seed)
+  pasts = [[], model.random_days(edit rng, 8)]
+  expect_minimal_and_equivalent(
+    product.combine(model.random_rules(edit rng), model.duty_count, pasts)
+  )
+}
+
+test "so is any other table" (seed: u64) {
+  var rng = random.new(seed)
+  size = 1 + rng.below(25)
+  duty_count = 1 + rng.below(3)
+  rows: List<Row> = List.filled_by(size, _ => List.filled_by(duty_count, _ => {
+    if rng.below(6) == 0 { none } else { some(State(rng.below(size))) }
+  }))
+
+  expect_minimal_and_equivalent(Table {
+    duty_count,
+    rows,
+    starts: List.filled_by(size, state => state),
+  })
+}
