@@ -1,0 +1,10 @@
+// Turns rules into their smallest lookup table.
+import ./lookup { Table }
+import ./merge
+import ./product
+import ./rules { Duty, Rule }
+
+// Each of `pasts` is the days that someone has had since they were fresh, and gets a start state.
+pub fn compile(rules: [Rule], duty_count: Size, pasts: [List<Duty>]) -> Table {
+  merge.minimize(product.combine(rules, duty_count, pasts))
+}
