@@ -33,9 +33,9 @@ pub fn step(rule: Rule, counter: Counter, duty: Duty) -> Counter {
   Counter { run, owed: if owed > 0 and follow_up.owed.has(duty) { owed - 1 } else { owed } }
 }
 
-// Returns the counter of someone who was fresh, and then had these days.
-pub fn after(rule: Rule, days: [Duty]) -> Counter {
-  var counter = Counter {}
+// Returns the counter after these days, by default for someone who was fresh before them.
+pub fn after(rule: Rule, days: [Duty], start: Counter = Counter {}) -> Counter {
+  var counter = start
   for duty in days { counter = step(rule, counter, duty) }
   counter
 }
