@@ -33,6 +33,8 @@ pub fn parse(text: Str) -> Rulebook {
   book
 }
 
+pub fn Rulebook.all_duties(self) -> Duties { List.filled_by(@duties.size, duty => duty) }
+
 // Returns a rule's line number and its words, for a message.
 pub fn Rulebook.cite(self, rule: Size) -> Text {
   source = @sources[rule]
@@ -139,7 +141,7 @@ fn Rulebook.follow_up(self, line: Words, follow_up: FollowUp) -> Rule {
 }
 
 // day or night
-fn Rulebook.read_duties(self, edit line: Words) -> Duties {
+pub fn Rulebook.read_duties(self, edit line: Words) -> Duties {
   var duties = @read_name(edit line)
   while line.accept("or") { duties.append(@read_name(edit line)) }
   duties.sort()
@@ -166,5 +168,5 @@ fn is_name(word: Str) -> Bool {
 }
 
 fn Rulebook.all_but(self, excluded: Duties) -> Duties {
-  List.filled_by(@duties.size, duty => Size(duty)).filter(duty => not excluded.has(duty))
+  @all_duties().filter(duty => not excluded.has(duty))
 }

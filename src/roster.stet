@@ -1,0 +1,83 @@
+// Reads a roster file, which has a line for each crew member:
+//
+//     Anil: 7 rest, travel, 3 night | 4 ?, travel, 2 rest
+import unicode
+import ./carry_over { Past }
+import ./rulebook { Rulebook }
+import ./rules { Duties }
+import ./words { Line, Mistake, Words }
+
+pub data Member {
+  name: Text,
+  past: Past,
+  slots: List<Duties>,  // The duties that each day of the roster could be given.
+}
+
+pub fn parse(book: Rulebook, text: Str) -> List<Member> {
+  var crew = List<Member>(), names = Set<Text>()
+  for line in words.lines(text) {
+    member = read_member(book, line)
+
+    // A second line would start from its own past, and could drop what the first one leaves owed.
+    if not names.add(unicode.name_key(member.name)) {
+      fail Mistake { line: line.number, message: "{member.name} already has a line" }
+    }
+
+    crew.push(member)
+  }
+
+  if crew.is_empty() {
+    fail Mistake { line: none, message: "there's nobody on the roster" }
+  }
+
+  crew
+}
+
+fn read_member(book: Rulebook, line: Line) -> Member {
+  wrong_shape = Mistake {
+    line: line.number,
+    message: `expected "NAME: DAYS BEFORE | DAYS TO PLAN"`,
+  }
+
+  (name, some(days)) = line.text.cut(':') else fail wrong_shape
+  (before, some(planned)) = days.cut('|') else fail wrong_shape
+  if name.is_empty() { fail wrong_shape }
+  Member {
+    name: unicode.trim(name),
+    past: read_past(book, Words(line.number, before)),
+    slots: read_slots(book, Words(line.number, planned)),
+  }
+}
+
+fn read_past(book: Rulebook, take line: Words) -> Past {
+  var past = Past { is_from_fresh: line.accept("fresh"), days: [] }
+  while line.peek() is not none {
+    days = line.days_or_one()
+    unclear = line.expected("a single duty for each day before the |")
+    if line.peek() == "?" { fail unclear }
+    [duty] = book.read_name(edit line) else fail unclear
+    past.days.grow_by(days, duty)
+  }
+
+  if book.rules.find_where(rule => not past.settles(rule)) is some(rule) {
+    fail line.mistake(
+      "the days before the | don't go back far enough for the rule on {book.cite(rule)}. "
+        + `List earlier days, or begin with "fresh" if nothing was owed or under way before them`
+    )
+  }
+
+  past
+}
+
+fn read_slots(book: Rulebook, take line: Words) -> List<Duties> {
+  var slots = List<Duties>()
+  while line.peek() is not none {
+    days = line.days_or_one()
+    slots.grow_by(
+      days,
+      if line.accept("?") { book.all_duties() } else { book.read_duties(edit line) },
+    )
+  }
+
+  slots
+}

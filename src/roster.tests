@@ -1,0 +1,43 @@
+fn crew_of(text: Str) -> List<Member> {
+  parse(
+    rulebook.parse("duties day night rest\nwork means day or night\nafter night take 2 rest"),
+    text,
+  )
+}
+
+fn complaint(text: Str) -> Text {
+  _ = crew_of(text) catch mistake { return "{mistake.line else 0}: {mistake.message}" }
+  "accepted"
+}
+
+test "reads each member's past and slots" {
+  expect crew_of("# March\nAnn Lee : 2 rest, NIGHT | 2 ?, rest work, day or rest\n\nBo:fresh|") == [
+    Member {
+      name: "Ann Lee",
+      past: Past { is_from_fresh: false, days: [2, 2, 1] },
+      slots: [[0, 1, 2], [0, 1, 2], [2], [0, 1], [0, 2]],
+    },
+    Member { name: "Bo", past: Past { is_from_fresh: true, days: [] }, slots: [] },
+  ]
+}
+
+test complaint {
+  ""                               => "0: there's nobody on the roster"
+  "Ann: ? ?"                       => `1: expected "NAME: DAYS BEFORE | DAYS TO PLAN"`
+  "fresh | ?"                      => `1: expected "NAME: DAYS BEFORE | DAYS TO PLAN"`
+  ": fresh | ?"                    => `1: expected "NAME: DAYS BEFORE | DAYS TO PLAN"`
+  "Ann: fresh | ? | ?"             => `1: expected one of day, night, rest, work, but found "|"`
+  "Ann: fresh | 3"                 => "1: expected one of day, night, rest, work, but nothing follows"
+  "Ann: fresh | 0 ?"               => `1: expected at least 1 day, but found "0"`
+  "Ann: fresh ? | ?"               => `1: expected a single duty for each day before the |, but found "?"`
+  "Ann: 2 work | ?"                => `1: expected a single duty for each day before the |, but found "work"`
+  "Ann: night fresh | ?"           => `1: expected one of day, night, rest, work, but found "fresh"`
+  "Ann: fresh | ?\nANN: fresh | ?" => "2: ANN already has a line"
+}
+
+test "a past that could hide owed rest is refused" {
+  expect complaint(each("Ann: | ?", "Ann: rest | ?"))
+    == "1: the days before the | don't go back far enough for the rule on line 3 (after night take 2 rest). "
+      + `List earlier days, or begin with "fresh" if nothing was owed or under way before them`
+  expect complaint(each("Ann: 2 rest | ?", "Ann: fresh, rest | ?")) == "accepted"
+}
