@@ -3,13 +3,18 @@ import cli
 import io
 import system
 import ./compiler
+import ./lookup { Table }
+import ./options_report
+import ./planner
+import ./roster { Member }
 import ./rulebook { Rulebook }
 import ./table_report
 import ./words { Mistake }
 
 // Compiles crew work and rest rules into a table of the duties that may be taken next.
 type Command =
-  | table(rules: cli.File)  // print the lookup table for a rules file
+  | table(rules: cli.File)                      // print the lookup table for a rules file
+  | options(rules: cli.File, roster: cli.File)  // show the duties that each blank day may have
 
 Command is cli.Cli
 
@@ -29,21 +34,43 @@ fn read_rules(file: cli.File) -> Rulebook {
   rulebook.parse(text) catch mistake { fail located(file, mistake) }
 }
 
+fn read_crew(book: Rulebook, file: cli.File) -> List<Member> {
+  text = read(file)
+  roster.parse(book, text) catch mistake { fail located(file, mistake) }
+}
+
 fn print(text: Str) {
   io.with_stdout(add => add(text)) catch e { fail Failure.output_lost("{e.text()}") }
+}
+
+fn warn_of_dead_end(book: Rulebook, lookup: Table) {
+  if table_report.dead_end_warning(book, lookup) is some(warning) { io.print_error(warning) }
 }
 
 fn print_table(rules_file: cli.File) -> u8 {
   book = read_rules(rules_file)
   lookup = compiler.compile(book.rules, book.duties.size, [[]])
   print(table_report.text(book, lookup))
-  if table_report.dead_end_warning(book, lookup) is some(warning) { io.print_error(warning) }
+  warn_of_dead_end(book, lookup)
   0
+}
+
+// Returns 1 if anyone's roster can't be completed.
+fn print_options(rules_file: cli.File, roster_file: cli.File) -> u8 {
+  book = read_rules(rules_file)
+  crew = read_crew(book, roster_file)
+  plan = planner.plan(book.rules, book.duties.size, crew)
+  reports =
+    List.filled_by(crew.size, index => options_report.text(book, crew[index], plan.outcomes[index]))
+  print(reports.join("\n"))
+  warn_of_dead_end(book, plan.lookup)
+  if plan.outcomes.any(outcome => outcome is :stuck(_)) { 1 } else { 0 }
 }
 
 fn run(command: Command) -> u8 {
   match command {
-    :table(rules) => print_table(rules)
+    :table(rules_file) => print_table(rules_file)
+    :options(rules_file, roster_file) => print_options(rules_file, roster_file)
   }
 }
 

@@ -3,6 +3,7 @@ import server/scenarios { CommandResult, run_command, write_file }
 
 const small_rules: [u8] = embed "../examples/small.rules"
 const trinidad_rules: [u8] = embed "../examples/trinidad.rules"
+const march_roster: [u8] = embed "../examples/march.roster"
 
 // After a night, the next day would have to be both rest and travel.
 const clashing_rules = """
@@ -74,5 +75,114 @@ test "a bad or missing rules file prints no table" with scenarios {
 
     expect run_command("table lost")
       == CommandResult { exit_code: 2, stderr: "crew-rules: lost: no such file or folder\n" }
+  })
+}
+
+fn options(roster_text: [u8]) -> CommandResult {
+  write_file("roster", roster_text)
+  run_command("options rules roster")
+}
+
+test "shows what each member owes and may take" with scenarios {
+  expected = """
+    Anil
+      Owed when this run ends: 2 days for line 10 (after night take 2 rest before offshore)
+      Owed when this run ends: 1 day for line 12 (between offshore and rest take 1 travel)
+      days  written  may take
+      1     ?        night or travel
+      2     ?        night or travel or rest
+      3-4   ?        travel or rest
+      5     ?        day or travel or rest
+      6     ?        day or travel
+      7     day      day
+      8     ?        day or night or travel
+      9-10  ?        day or night or travel or rest
+
+    Keisha
+      Owed at the start: 3 days for line 11 (after 8 offshore take 7 rest before offshore)
+      Owed when this run ends: 1 day for line 12 (between offshore and rest take 1 travel)
+      days  written       may take
+      1-3   ?             rest
+      4     ?             travel
+      5     day or night  day or night
+      6     ?             day or night or travel
+      7-10  ?             day or night or travel or rest
+
+    Marlon
+      days  written  may take
+      1     ?        day or night or travel
+      2-3   night    night
+      4     ?        travel
+      5-6   ?        rest
+      7     ?        travel
+      8     day      day
+      9     ?        day or night or travel
+      10    ?        day or night or travel or rest
+
+    """
+  with_rules(trinidad_rules, () => {
+    expect options(march_roster) == CommandResult { stdout: expected }
+  })
+}
+
+test "someone who was kept offshore too long still gets their rest" with scenarios {
+  expected = """
+    Ann
+      Broken 2 days before the start: line 2 (at most 3 day or night in a row)
+      Owed at the start: 1 day for line 3 (after night take 2 rest)
+      days  written  may take
+      1     ?        rest
+      2     ?        day or night or rest
+
+    """
+  with_rules(small_rules, () => {
+    expect options("Ann: 5 night, rest | 2 ?") == CommandResult { stdout: expected }
+  })
+}
+
+test "a roster that can't be completed gets no offers, and the others still do" with scenarios {
+  expected = """
+    Ann
+      This roster can't be completed: day 4 can't be day.
+
+    Bo
+      days  written  may take
+      1-3   day      day
+      4     ?        rest
+
+    Cy
+      No days to plan.
+
+    """
+  with_rules(small_rules, () => {
+    expect options("Ann: fresh | ? night ? day ?\nBo: fresh | 3 day, ?\nCy: fresh |")
+      == CommandResult { exit_code: 1, stdout: expected }
+  })
+}
+
+test "planning warns of a dead end too" with scenarios {
+  expected = """
+    Ann
+      This roster can't be completed: day 3 has no possible duty.
+
+    """
+  with_rules(clashing_rules, () => {
+    expect options("Ann: fresh | night ? ?")
+      == CommandResult { exit_code: 1, stdout: expected, stderr: clash_warning }
+  })
+}
+
+test "a mistake in a roster stops the whole run" with scenarios {
+  with_rules(small_rules, () => {
+    expect options("Ann: fresh | ?\nBo: fresh | dya") == CommandResult {
+      exit_code: 2,
+      stderr: "crew-rules: roster:2: expected one of day, night, rest, but found \"dya\"\n",
+    }
+  })
+}
+
+test "a name can't send commands to the terminal" with scenarios {
+  with_rules(small_rules, () => {
+    expect options("A\u{1b}[2Jnn: fresh |").stdout == "A\u{fffd}[2Jnn\n  No days to plan.\n"
   })
 }

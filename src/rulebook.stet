@@ -38,7 +38,7 @@ pub fn Rulebook.all_duties(self) -> Duties { List.filled_by(@duties.size, duty =
 // Returns a rule's line number and its words, for a message.
 pub fn Rulebook.cite(self, rule: Size) -> Text {
   source = @sources[rule]
-  "line {source.number} ({source.text})"
+  "line {source.number} ({source.text.words().list().join(" ")})"
 }
 
 // Reads the name of one duty or one group.
