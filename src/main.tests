@@ -143,7 +143,8 @@ test "someone who was kept offshore too long still gets their rest" with scenari
 test "a roster that can't be completed gets no offers, and the others still do" with scenarios {
   expected = """
     Ann
-      This roster can't be completed: day 4 can't be day.
+      This roster can't be completed: day 4 can't be day, because of
+        line 3 (after night take 2 rest)
 
     Bo
       days  written  may take
@@ -160,10 +161,27 @@ test "a roster that can't be completed gets no offers, and the others still do" 
   })
 }
 
+test "names just the rules that together leave no way through" with scenarios {
+  expected = """
+    Ann
+      This roster can't be completed: day 5 can't be day, because of
+        line 10 (after night take 2 rest before offshore)
+        line 12 (between offshore and rest take 1 travel)
+
+    """
+  with_rules(trinidad_rules, () => {
+    expect options("Ann: fresh | night, 3 ?, day")
+      == CommandResult { exit_code: 1, stdout: expected }
+  })
+}
+
 test "planning warns of a dead end too" with scenarios {
   expected = """
     Ann
-      This roster can't be completed: day 3 has no possible duty.
+      This roster can't be completed: day 3 has no possible duty, because of
+        line 2 (at most 2 night in a row)
+        line 3 (after night take 1 rest)
+        line 4 (after night take 1 travel)
 
     """
   with_rules(clashing_rules, () => {

@@ -2,6 +2,7 @@
 import printf
 import unicode
 import ./completion { Outcome }
+import ./planner
 import ./roster { Member }
 import ./rulebook { Rulebook }
 import ./rules { Duties }
@@ -68,5 +69,10 @@ fn stuck_lines(book: Rulebook, member: Member, day: Size) -> List<Text> {
     "can't be {names(book, slot)}"
   }
 
-  ["This roster can't be completed: day {day + 1} {problem}."]
+  var lines: List<Text> = ["This roster can't be completed: day {day + 1} {problem}, because of"]
+  for rule in planner.rules_to_blame(book.rules, book.duties.size, member, day) {
+    lines.push_unique("  {book.cite(rule)}")  // A "between" line is two rules.
+  }
+
+  lines
 }

@@ -21,3 +21,19 @@ pub fn plan(rules: [Rule], duty_count: Size, crew: [Member]) -> Plan {
 
   Plan { lookup, outcomes }
 }
+
+// For a member who's stuck on `day`, returns the positions of some rules that are enough to cause
+// that, and none of which could be left out.
+pub fn rules_to_blame(rules: [Rule], duty_count: Size, member: Member, day: Size) -> List<Size> {
+  var blamed: List<Size> = List.filled_by(rules.size, index => index)
+  pasts = [member.past.days]
+  for index in reverse 0..rules.size {
+    others = blamed.filter(other => other != index)
+    lookup = compiler.compile(others.map(other => rules[other]), duty_count, pasts)
+    if completion.complete(lookup, lookup.starts[0], member.slots[..day + 1]) is :stuck(_) {
+      blamed = others
+    }
+  }
+
+  blamed
+}
