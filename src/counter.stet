@@ -1,5 +1,7 @@
 // Each rule as a counter machine: two small numbers stand in for all the days that have gone by.
-import ./rules { Duty, FollowUp, Rule }
+import ./rules { Duty, FollowUp, Rule, Run, breaks, days_had, ends_run, has_run }
+
+part proofs/counter
 
 pub type Count = Int where it >= 0
 
@@ -12,8 +14,8 @@ pub data Counter {
 
 // Returns the days that are owed on the morning of `duty`, which may itself end the run.
 fn due(follow_up: FollowUp, counter: Counter, duty: Duty) -> Count {
-  ends_run = counter.run >= follow_up.run.days and not follow_up.run.duties.has(duty)
-  if ends_run { follow_up.days } else { counter.owed }
+  is_ending = counter.run >= follow_up.run.days and not follow_up.run.duties.has(duty)
+  if is_ending { follow_up.days } else { counter.owed }
 }
 
 pub fn allows(rule: Rule, counter: Counter, duty: Duty) -> Bool {
@@ -35,7 +37,35 @@ pub fn step(rule: Rule, counter: Counter, duty: Duty) -> Counter {
 
 // Returns the counter after these days, by default for someone who was fresh before them.
 pub fn after(rule: Rule, days: [Duty], start: Counter = Counter {}) -> Counter {
+  claim result == replay(rule, start, days, days.size)
+
   var counter = start
-  for duty in days { counter = step(rule, counter, duty) }
+  for day, duty in days {
+    invariant counter == replay(rule, start, days, day)
+
+    counter = step(rule, counter, duty)
+  }
+
   counter
+}
+
+// The counter after the first `count` of these days.
+pub spec fn replay(rule: Rule, start: Counter, days: [Duty], count: Int) -> Counter {
+  if 0 < count <= days.size {
+    step(rule, replay(rule, start, days, count - 1), days[count - 1])
+  } else {
+    start
+  }
+}
+
+// A counter refuses a day exactly when that day breaks its rule.
+pub proof fn matches_rule(rule: Rule, days: [Duty], day: Int) {
+  require 0 <= day < days.size
+  claim allows(rule, replay(rule, Counter {}, days, day), days[day]) == not breaks(rule, days, day)
+
+  replay_counts_run(rule, days, day)
+  if rule is :follow_up(follow_up) {
+    replay_counts_debt(follow_up, days, day)
+    due_is_debt(follow_up, replay(rule, Counter {}, days, day), days, day)
+  }
 }

@@ -23,3 +23,36 @@ pub fn Rule.run(self) -> read Run {
     :follow_up(follow_up) => follow_up.run
   }
 }
+
+// What the rules mean. The proofs tie the counters, the table and the offers to these definitions,
+// which look only at the days themselves.
+
+// The `size` days just before day `end` all have one of these duties.
+pub spec fn has_run(duties: [Duty], days: [Duty], end: Int, size: Int) -> Bool {
+  0 <= end - size and end <= days.size and every day in end - size..end { duties.has(days[day]) }
+}
+
+// Day `end` is the first day after a run that's at least this long.
+pub spec fn ends_run(run: Run, days: [Duty], end: Int) -> Bool {
+  0 <= end < days.size
+    and has_run(run.duties, days, end, run.days)
+    and not run.duties.has(days[end])
+}
+
+// How many of the days from `start` up to `end` have one of these duties.
+pub spec fn days_had(duties: [Duty], days: [Duty], start: Int, end: Int) -> Int {
+  if 0 <= start <= end <= days.size { days[start..end].count(duty => duties.has(duty)) } else { 0 }
+}
+
+pub spec fn breaks(rule: Rule, days: [Duty], day: Int) -> Bool {
+  0 <= day < days.size and match rule {
+    :at_most(run) => has_run(run.duties, days, day + 1, run.days + 1)
+    :at_least(run) => has_run(run.duties, days, day, 1)
+      and not run.duties.has(days[day])
+      and not has_run(run.duties, days, day, run.days)
+    :follow_up(follow_up) => follow_up.held_back.has(days[day]) and any end in 0..day + 1 {
+      ends_run(follow_up.run, days, end)
+        and days_had(follow_up.owed, days, end, day) < follow_up.days
+    }
+  }
+}
