@@ -58,6 +58,18 @@ pub spec fn replay(rule: Rule, start: Counter, days: [Duty], count: Int) -> Coun
   }
 }
 
+pub proof fn replay_joined(rule: Rule, start: Counter, past: [Duty], roster: [Duty], count: Int) {
+  require 0 <= count <= roster.size
+  claim replay(rule, start, past + roster, past.size + count)
+    == replay(rule, replay(rule, start, past, past.size), roster, count)
+
+  if count > 0 {
+    replay_joined(rule, start, past, roster, count - 1)
+  } else {
+    replay_ignores_later_days(rule, start, past, roster, past.size)
+  }
+}
+
 // A counter refuses a day exactly when that day breaks its rule.
 pub proof fn matches_rule(rule: Rule, days: [Duty], day: Int) {
   require 0 <= day < days.size

@@ -1,5 +1,5 @@
 // A lookup table, which has a row for each state and a column for each duty.
-import ./rules { Duty }
+import ./rules { Duty, Rule, permits }
 
 // A row's position in its table.
 pub type State = Size
@@ -14,3 +14,27 @@ pub data Table {
 }
 
 pub fn Table.next(self, state: State, duty: Duty) -> State? { @rows[state][duty] }
+
+pub spec fn Table.cell(self, state: State, duty: Duty) -> State? {
+  if state < @rows.size and duty < @rows[state].size { @rows[state][duty] } else { none }
+}
+
+// The state after the first `count` days of the roster, or none if the table refuses one of them.
+pub spec fn Table.walk(self, start: State, roster: [Duty], count: Int) -> State? {
+  if count <= 0 or count > roster.size { return start }
+  state = @walk(start, roster, count - 1) else return none
+  @cell(state, roster[count - 1])
+}
+
+pub spec fn Table.accepts(self, start: State, roster: [Duty]) -> Bool {
+  @walk(start, roster, roster.size) is not none
+}
+
+// From each start, the table accepts exactly the rosters that the rules accept after that past.
+pub spec fn Table.is_exact(self, rules: [Rule], duty_count: Int, pasts: [List<Duty>]) -> Bool {
+  @starts.size == pasts.size and every index in 0..pasts.size {
+    every roster: List<Duty> {
+      @accepts(@starts[index], roster) == permits(rules, duty_count, pasts[index], roster)
+    }
+  }
+}

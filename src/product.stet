@@ -2,15 +2,21 @@
 // that can really be reached, which are usually a tiny share of them all.
 import ./counter { Counter }
 import ./lookup { Row, State, Table }
-import ./rules { Duty, Rule }
+import ./rules { Duty, Rule, breaks, permits }
+
+part proofs/product
 
 // A counter for each rule.
 type Counters = List<Counter>
 
 // The states that have been found, numbered in that order.
 type Found { counters: List<Counters> = [], states: Map<Counters, State> = Map() }
+  claim every counters, state in @states { state < @counters.size and @counters[state] == counters }
 
 fn Found.state_of(edit self, counters: Counters) -> State {
+  claim result < @counters.size and @counters[result] == counters
+  claim @counters == old @counters or @counters == old @counters + [counters]
+
   if @states.get(counters) is some(state) { return state }
   state = @counters.size
   @states[counters] = state
@@ -18,10 +24,24 @@ fn Found.state_of(edit self, counters: Counters) -> State {
   state
 }
 
+fn counters_after(rules: [Rule], past: [Duty]) -> Counters {
+  claim is_after(rules, past, result)
+
+  rules.map(rule => counter.after(rule, past))
+}
+
 // Returns the counters after `duty`, or none if some rule forbids it.
 fn advance(rules: [Rule], counters: Counters, duty: Duty) -> Counters? {
+  claim if result is some(next) {
+    is_step(rules, counters, duty, next)
+  } else {
+    is_refused(rules, counters, duty)
+  }
+
   var next = Counters()
   for index, rule in rules {
+    invariant next.size == index and is_step(rules[..index], counters, duty, next)
+
     if not counter.allows(rule, counters[index], duty) { return none }
     next.push(counter.step(rule, counters[index], duty))
   }
@@ -30,8 +50,15 @@ fn advance(rules: [Rule], counters: Counters, duty: Duty) -> Counters? {
 }
 
 fn Found.row_of(edit self, rules: [Rule], duty_count: Size, state: State) -> Row {
+  require state < @counters.size
+  claim (old @counters).is_prefix_of(@counters)
+  claim is_row(rules, duty_count, @counters, state, result)
+
   var row = Row()
   for duty in 0..duty_count {
+    invariant (old @counters).is_prefix_of(@counters)
+    invariant is_row(rules, duty, @counters, state, row)
+
     next = advance(rules, @counters[state], duty)
     row.push(if next is some(counters) { @state_of(counters) } else { none })
   }
@@ -41,11 +68,23 @@ fn Found.row_of(edit self, rules: [Rule], duty_count: Size, state: State) -> Row
 
 // Each of `pasts` is the days that someone has had since they were fresh. It may break the rules.
 pub fn combine(rules: [Rule], duty_count: Size, pasts: [List<Duty>]) -> Table {
+  claim result.is_exact(rules, duty_count, pasts)
+
   var found = Found {}, starts = List<State>(), rows = List<Row>()
-  for past in pasts {
-    starts.push(found.state_of(rules.map(rule => counter.after(rule, past))))
+  for index, past in pasts {
+    invariant starts.size == index and are_starts(rules, pasts, found.counters, starts)
+
+    starts.push(found.state_of(counters_after(rules, past)))
   }
 
-  while rows.size < found.counters.size { rows.push(found.row_of(rules, duty_count, rows.size)) }
-  Table { duty_count, rows, starts }
+  while rows.size < found.counters.size {
+    invariant are_starts(rules, pasts, found.counters, starts)
+    invariant rows.size <= found.counters.size and are_rows(rules, duty_count, found.counters, rows)
+
+    rows.push(found.row_of(rules, duty_count, rows.size))
+  }
+
+  combined = Table { duty_count, rows, starts }
+  proof product_is_exact(rules, pasts, found.counters, combined)
+  combined
 }

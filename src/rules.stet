@@ -56,3 +56,11 @@ pub spec fn breaks(rule: Rule, days: [Duty], day: Int) -> Bool {
     }
   }
 }
+
+// The written rules accept this roster for someone who was fresh, and has then had `past`.
+pub spec fn permits(rules: [Rule], duty_count: Int, past: [Duty], roster: [Duty]) -> Bool {
+  every day in 0..roster.size {
+    roster[day] < duty_count
+      and every rule in rules { not breaks(rule, past + roster, past.size + day) }
+  }
+}
