@@ -46,6 +46,12 @@ test "states with the same future become one" {
   expect minimize(full) == Table { duty_count: 2, rows: [[1, 1], [none, 0]], starts: [0, 1] }
 }
 
+test "the check refuses a merge of states that differ" {
+  full = Table { duty_count: 1, rows: [[1], [none]], starts: [0] }
+  expect is_faithful(full, full, [0, 1])
+  expect not is_faithful(full, Table { ..full, rows: [each([0], [none])] }, [0, 0])
+}
+
 test "states that only differ far ahead stay apart" {
   chain: List<Row> = List.filled_by(500, state => [State(state + 1)])
   full = Table { duty_count: 1, rows: chain + [[none]], starts: [0] }
