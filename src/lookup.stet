@@ -15,8 +15,8 @@ pub data Table {
 
 pub fn Table.next(self, state: State, duty: Duty) -> State? { @rows[state][duty] }
 
-pub spec fn Table.cell(self, state: State, duty: Duty) -> State? {
-  if state < @rows.size and duty < @rows[state].size { @rows[state][duty] } else { none }
+pub spec fn Table.cell(self, state: Int, duty: Duty) -> State? {
+  if 0 <= state < @rows.size and duty < @rows[state].size { @rows[state][duty] } else { none }
 }
 
 // The state after the first `count` days of the roster, or none if the table refuses one of them.
