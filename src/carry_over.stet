@@ -1,6 +1,8 @@
 // What the days before a roster carry into it.
 import ./counter { Counter }
-import ./rules { Days, Duty, Rule }
+import ./rules { Days, Duty, FollowUp, Rule, breaks, days_had, ends_run, has_run, permits }
+
+part proofs/carry_over
 
 // The days just before a roster. Unless they begin with a fresh start, anything may have come
 // first.
@@ -13,10 +15,27 @@ fn Past.highest_start(self, rule: Rule) -> Counter {
   Counter { run: rule.run().days, owed }
 }
 
+// Whatever came before the listed days, the rule judges each day of any roster in the same way.
+pub spec fn Past.is_enough_for(self, rule: Rule) -> Bool {
+  @is_from_fresh or every earlier: List<Duty> {
+    every roster: List<Duty> {
+      every day in 0..roster.size {
+        breaks(rule, earlier + @days + roster, earlier.size + @days.size + day)
+          == breaks(rule, @days + roster, @days.size + day)
+      }
+    }
+  }
+}
+
 // Returns true if the listed days go back far enough that no earlier day can matter to the rule.
 // Counting keeps counters in order, so if the lowest and the highest start meet, all of them do.
 pub fn Past.settles(self, rule: Rule) -> Bool {
-  counter.after(rule, @days) == counter.after(rule, @days, @highest_start(rule))
+  claim if result { @is_enough_for(rule) }
+
+  highest = @highest_start(rule)
+  if counter.after(rule, @days) != counter.after(rule, @days, highest) { return false }
+  proof meeting_is_enough(self, rule, highest)
+  true
 }
 
 // Returns how many days before the roster the rule was last broken, where the listed days prove it.
@@ -44,5 +63,55 @@ pub fn Past.debt(self, rule: Rule) -> Debt? {
     :follow_up(follow_up) if run >= follow_up.run.days => :when_run_ends(follow_up.days)
     :follow_up(_) if owed > 0 => :now(owed)
     :at_most(_) | :at_least(_) | :follow_up(_) => none
+  }
+}
+
+// Someone who ends one roster on a run of nights, say, does no other work in the next until they've
+// had all of their rest in it.
+pub proof fn owed_days_come_first(
+  rules: [Rule],
+  duty_count: Int,
+  follow_up: FollowUp,
+  past: [Duty],
+  roster: [Duty],
+  day: Int,
+) {
+  require rules.has(:follow_up(follow_up)) and permits(rules, duty_count, past, roster)
+  require has_run(follow_up.run.duties, past, past.size, follow_up.run.days)
+  require 0 <= day < roster.size and follow_up.held_back.has(roster[day])
+  require any earlier in 0..day + 1 { not follow_up.run.duties.has(roster[earlier]) }
+  claim roster[..day].count(duty => follow_up.owed.has(duty)) >= follow_up.days
+
+  if roster.find_where(duty => not follow_up.run.duties.has(duty)) is some(end) {
+    prove end <= day and ends_run(follow_up.run, past + roster, past.size + end)
+    prove not breaks(:follow_up(follow_up), past + roster, past.size + day)
+    prove (past + roster)[past.size + end..past.size + day] == roster[end..day]
+    prove days_had(follow_up.owed, past + roster, past.size + end, past.size + day)
+      >= follow_up.days
+  }
+}
+
+// Planning two rosters in turn allows nothing that planning them as one wouldn't.
+pub proof fn nothing_is_lost_between_rosters(
+  rules: [Rule],
+  duty_count: Int,
+  past: [Duty],
+  first: [Duty],
+  second: [Duty],
+) {
+  require permits(rules, duty_count, past, first)
+    and permits(rules, duty_count, past + first, second)
+  claim permits(rules, duty_count, past, first + second)
+
+  prove past + (first + second) == past + first + second
+  prove every day in 0..first.size {
+    every rule in rules { not breaks(rule, past + first + second, past.size + day) }
+  } by {
+    later_days_break_nothing(rule, past + first, second, past.size + day)
+  }
+
+  prove every day in first.size..first.size + second.size {
+    second[day - first.size] < duty_count
+      and every rule in rules { not breaks(rule, past + first + second, past.size + day) }
   }
 }

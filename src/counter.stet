@@ -58,6 +58,17 @@ pub spec fn replay(rule: Rule, start: Counter, days: [Duty], count: Int) -> Coun
   }
 }
 
+pub proof fn replay_ignores_later_days(
+  rule: Rule,
+  start: Counter,
+  days: [Duty],
+  later: [Duty],
+  count: Int,
+) {
+  require 0 <= count <= days.size
+  claim replay(rule, start, days + later, count) == replay(rule, start, days, count)
+}
+
 pub proof fn replay_joined(rule: Rule, start: Counter, past: [Duty], roster: [Duty], count: Int) {
   require 0 <= count <= roster.size
   claim replay(rule, start, past + roster, past.size + count)

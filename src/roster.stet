@@ -14,6 +14,12 @@ pub data Member {
 }
 
 pub fn parse(book: Rulebook, text: Str) -> List<Member> {
+  claim if succeeds {
+    every member in result {
+      every rule in book.rules { member.past.is_enough_for(rule) }
+    }
+  }
+
   var crew = List<Member>(), names = Set<Text>()
   for line in words.lines(text) {
     member = read_member(book, line)
@@ -50,6 +56,10 @@ fn read_member(book: Rulebook, line: Line) -> Member {
 }
 
 fn read_past(book: Rulebook, take line: Words) -> Past {
+  claim if succeeds {
+    every rule in book.rules { result.is_enough_for(rule) }
+  }
+
   var past = Past { is_from_fresh: line.accept("fresh"), days: [] }
   while line.peek() is not none {
     days = line.days_or_one()

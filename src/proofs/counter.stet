@@ -22,17 +22,6 @@ spec fn is_debt(follow_up: FollowUp, days: [Duty], limit: Int, day: Int, owed: I
     })
 }
 
-proof fn replay_ignores_later_days(
-  rule: Rule,
-  start: Counter,
-  days: [Duty],
-  later: [Duty],
-  count: Int,
-) {
-  require 0 <= count <= days.size
-  claim replay(rule, start, days + later, count) == replay(rule, start, days, count)
-}
-
 proof fn replay_counts_run(rule: Rule, days: [Duty], day: Int) {
   require 0 <= day <= days.size
   claim is_run_length(rule.run(), days, day, replay(rule, Counter {}, days, day).run)
