@@ -1,0 +1,58 @@
+#!/bin/sh
+# Runs the built program, $PROGRAM, on inputs that are far larger than a real crew's.
+set -eu
+
+expect_exit() {
+  expected_code=$1
+  shift
+  code=0
+  "$PROGRAM" "$@" > out 2> err || code=$?
+  [ "$code" = "$expected_code" ] || { echo "$*: exit code $code: $(cat err)"; exit 1; }
+}
+
+expect_lines() {
+  found=$(grep -c -- "$2" out || true)
+  [ "$found" = "$1" ] || { echo "expected $1 lines like '$2', but found $found"; exit 1; }
+}
+
+# A long chain of states, which is the slowest kind to tell apart.
+printf 'duties work rest\nat most 200000 work in a row\n' > long.rules
+expect_exit 0 table long.rules
+expect_lines 1 '^200,001 states'
+expect_lines 1 '^200000  *-  *0  fresh, 200000 work$'
+
+# Debts that run side by side multiply: each of these three can have 1 to 30 days left, or none.
+cat > wide.rules <<'RULES'
+duties a b c pay-a pay-b pay-c
+after a take 30 pay-a before a
+after b take 30 pay-b before b
+after c take 30 pay-c before c
+RULES
+expect_exit 0 table wide.rules
+# There are 31^2 states during a run of each of a, b and c. Between runs there are 31^3 less one,
+# since a debt has just been paid a day, and so they can't all be 30.
+expect_lines 1 '^32,673 states'
+echo 'Ann: fresh, a, b, c, pay-a | 29 ?, a, 335 ?' > year.roster
+expect_exit 0 options wide.rules year.roster
+expect_lines 1 '^  1-29  *?  *pay-a$'
+
+# A year for each of 1,000 people, of whom the last can't be planned.
+cat > crew.rules <<'RULES'
+duties day night travel rest
+offshore means day or night
+at most 14 offshore in a row
+after night take 2 rest before offshore
+after 8 offshore take 7 rest before offshore
+between offshore and rest take 1 travel
+RULES
+seq 999 | sed 's/.*/Member &: fresh | 100 ?, 14 night, 251 ?/' > crew.roster
+echo 'Last: fresh | 100 ?, 15 night, 250 ?' >> crew.roster
+expect_exit 1 options crew.rules crew.roster
+expect_lines 999 '^  115  *?  *travel$'
+expect_lines 1 "day 115 can't be night"
+
+if [ -w /dev/full ]; then
+  code=0
+  "$PROGRAM" table crew.rules > /dev/full 2> err || code=$?
+  [ "$code" = 3 ] || { echo "lost output gave exit code $code"; exit 1; }
+fi
