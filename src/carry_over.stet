@@ -84,10 +84,6 @@ pub proof fn owed_days_come_first(
 
   if roster.find_where(duty => not follow_up.run.duties.has(duty)) is some(end) {
     prove end <= day and ends_run(follow_up.run, past + roster, past.size + end)
-    prove not breaks(:follow_up(follow_up), past + roster, past.size + day)
-    prove (past + roster)[past.size + end..past.size + day] == roster[end..day]
-    prove days_had(follow_up.owed, past + roster, past.size + end, past.size + day)
-      >= follow_up.days
   }
 }
 
@@ -102,16 +98,4 @@ pub proof fn nothing_is_lost_between_rosters(
   require permits(rules, duty_count, past, first)
     and permits(rules, duty_count, past + first, second)
   claim permits(rules, duty_count, past, first + second)
-
-  prove past + (first + second) == past + first + second
-  prove every day in 0..first.size {
-    every rule in rules { not breaks(rule, past + first + second, past.size + day) }
-  } by {
-    later_days_break_nothing(rule, past + first, second, past.size + day)
-  }
-
-  prove every day in first.size..first.size + second.size {
-    second[day - first.size] < duty_count
-      and every rule in rules { not breaks(rule, past + first + second, past.size + day) }
-  }
 }

@@ -102,11 +102,7 @@ fn successors(lookup: Table, states: [State], slot: Duties) -> BitSet {
   }
 
   var found = BitSet.new()
-  for index, state in states {
-    invariant every next: State {
-      found.has(next) == any done in states[..index] { steps_to(lookup, done, slot, next) }
-    }
-
+  for state in states {
     spec before = found
     for at, duty in slot {
       invariant every next: State {

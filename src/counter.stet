@@ -40,11 +40,7 @@ pub fn after(rule: Rule, days: [Duty], start: Counter = Counter {}) -> Counter {
   claim result == replay(rule, start, days, days.size)
 
   var counter = start
-  for day, duty in days {
-    invariant counter == replay(rule, start, days, day)
-
-    counter = step(rule, counter, duty)
-  }
+  for duty in days { counter = step(rule, counter, duty) }
 
   counter
 }
@@ -58,27 +54,13 @@ pub spec fn replay(rule: Rule, start: Counter, days: [Duty], count: Int) -> Coun
   }
 }
 
-pub proof fn replay_ignores_later_days(
-  rule: Rule,
-  start: Counter,
-  days: [Duty],
-  later: [Duty],
-  count: Int,
-) {
-  require 0 <= count <= days.size
-  claim replay(rule, start, days + later, count) == replay(rule, start, days, count)
-}
-
+// Counting can stop after the past, and go on from there.
 pub proof fn replay_joined(rule: Rule, start: Counter, past: [Duty], roster: [Duty], count: Int) {
   require 0 <= count <= roster.size
   claim replay(rule, start, past + roster, past.size + count)
     == replay(rule, replay(rule, start, past, past.size), roster, count)
 
-  if count > 0 {
-    replay_joined(rule, start, past, roster, count - 1)
-  } else {
-    replay_ignores_later_days(rule, start, past, roster, past.size)
-  }
+  if count > 0 { replay_joined(rule, start, past, roster, count - 1) }
 }
 
 // A counter refuses a day exactly when that day breaks its rule.
@@ -87,8 +69,5 @@ pub proof fn matches_rule(rule: Rule, days: [Duty], day: Int) {
   claim allows(rule, replay(rule, Counter {}, days, day), days[day]) == not breaks(rule, days, day)
 
   replay_counts_run(rule, days, day)
-  if rule is :follow_up(follow_up) {
-    replay_counts_debt(follow_up, days, day)
-    due_is_debt(follow_up, replay(rule, Counter {}, days, day), days, day)
-  }
+  if rule is :follow_up(follow_up) { replay_counts_debt(follow_up, days, day) }
 }

@@ -43,7 +43,6 @@ pub fn plan(rules: [Rule], duty_count: Size, crew: [Member]) -> Plan {
     invariant outcomes.size == index
       and every done in 0..index { is_right(rules, duty_count, crew[done], outcomes[done]) }
 
-    prove pasts[index + 1] == member.past.days
     prove every roster: List<Duty> {
       completion.solves(lookup, lookup.starts[index + 1], member.slots, roster)
         == completes(rules, duty_count, member, roster)

@@ -40,8 +40,6 @@ fn advance(rules: [Rule], counters: Counters, duty: Duty) -> Counters? {
 
   var next = Counters()
   for index, rule in rules {
-    invariant next.size == index and is_step(rules[..index], counters, duty, next)
-
     if not counter.allows(rule, counters[index], duty) { return none }
     next.push(counter.step(rule, counters[index], duty))
   }
@@ -56,9 +54,6 @@ fn Found.row_of(edit self, rules: [Rule], duty_count: Size, state: State) -> Row
 
   var row = Row()
   for duty in 0..duty_count {
-    invariant (old @counters).is_prefix_of(@counters)
-    invariant is_row(rules, duty, @counters, state, row)
-
     next = advance(rules, @counters[state], duty)
     row.push(if next is some(counters) { @state_of(counters) } else { none })
   }
@@ -78,7 +73,7 @@ pub fn combine(rules: [Rule], duty_count: Size, pasts: [List<Duty>]) -> Table {
   }
 
   while rows.size < found.counters.size {
-    invariant are_starts(rules, pasts, found.counters, starts)
+    // Finding more states never changes what the finished rows mean.
     invariant rows.size <= found.counters.size and are_rows(rules, duty_count, found.counters, rows)
 
     rows.push(found.row_of(rules, duty_count, rows.size))

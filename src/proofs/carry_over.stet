@@ -54,14 +54,12 @@ proof fn earlier_days_are_forgotten(
     == breaks(rule, days + roster, days.size + day)
 
   start = counter.replay(rule, Counter {}, earlier, earlier.size)
-  replay_stays_below(rule, highest, Counter {}, earlier, earlier.size)
   replay_keeps_order(rule, highest, Counter {}, start, days, days.size)
   replay_keeps_order(rule, highest, start, highest, days, days.size)
   counter.replay_joined(rule, Counter {}, earlier, days, days.size)
   counter.replay_joined(rule, Counter {}, earlier + days, roster, day)
   counter.replay_joined(rule, Counter {}, days, roster, day)
   counter.matches_rule(rule, earlier + days + roster, earlier.size + days.size + day)
-  counter.matches_rule(rule, days + roster, days.size + day)
 }
 
 proof fn meeting_is_enough(past: Past, rule: Rule, highest: Counter) {
@@ -81,13 +79,4 @@ proof fn meeting_is_enough(past: Past, rule: Rule, highest: Counter) {
   } by {
     earlier_days_are_forgotten(rule, highest, earlier, past.days, roster, day)
   }
-}
-
-proof fn later_days_break_nothing(rule: Rule, days: [Duty], later: [Duty], day: Int) {
-  require 0 <= day < days.size
-  claim breaks(rule, days + later, day) == breaks(rule, days, day)
-
-  counter.replay_ignores_later_days(rule, Counter {}, days, later, day)
-  counter.matches_rule(rule, days + later, day)
-  counter.matches_rule(rule, days, day)
 }

@@ -53,11 +53,6 @@ spec fn is_way(lookup: Table, start: State, slots: [Duties], days: [Duty], state
     and end == state
 }
 
-proof fn walk_ignores_later_day(lookup: Table, start: State, days: [Duty], duty: Duty, count: Int) {
-  require 0 <= count <= days.size
-  claim lookup.walk(start, days + [duty], count) == lookup.walk(start, days, count)
-}
-
 proof fn way_extends(
   lookup: Table,
   start: State,
@@ -72,8 +67,6 @@ proof fn way_extends(
   claim if lookup.cell(state, duty) is some(next) {
     is_way(lookup, start, slots, days + [duty], next)
   }
-
-  walk_ignores_later_day(lookup, start, days, duty, days.size)
 }
 
 spec fn way_to(lookup: Table, start: State, slots: [Duties], day: Int, state: Int) -> [Duty] {

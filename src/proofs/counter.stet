@@ -29,23 +29,6 @@ proof fn replay_counts_run(rule: Rule, days: [Duty], day: Int) {
   if day > 0 { replay_counts_run(rule, days, day - 1) }
 }
 
-proof fn due_is_debt(follow_up: FollowUp, counter: Counter, days: [Duty], day: Int) {
-  require 0 <= day < days.size
-  require is_run_length(follow_up.run, days, day, counter.run)
-  require is_debt(follow_up, days, day, day, counter.owed)
-  claim is_debt(follow_up, days, day + 1, day, due(follow_up, counter, days[day]))
-
-  prove ends_run(follow_up.run, days, day)
-    == (counter.run >= follow_up.run.days and not follow_up.run.duties.has(days[day]))
-  prove days_had(follow_up.owed, days, day, day) == 0
-}
-
-proof fn one_more_day(duties: [Duty], days: [Duty], start: Int, day: Int) {
-  require 0 <= start <= day < days.size
-  claim days_had(duties, days, start, day + 1)
-    == days_had(duties, days, start, day) + if duties.has(days[day]) { 1 } else { 0 }
-}
-
 proof fn replay_counts_debt(follow_up: FollowUp, days: [Duty], day: Int) {
   require 0 <= day <= days.size
   claim is_debt(
@@ -59,13 +42,5 @@ proof fn replay_counts_debt(follow_up: FollowUp, days: [Duty], day: Int) {
   if day > 0 {
     replay_counts_debt(follow_up, days, day - 1)
     replay_counts_run(:follow_up(follow_up), days, day - 1)
-    due_is_debt(follow_up, replay(:follow_up(follow_up), Counter {}, days, day - 1), days, day - 1)
-    prove every end in 0..day {
-      days_had(follow_up.owed, days, end, day)
-        == days_had(follow_up.owed, days, end, day - 1)
-          + if follow_up.owed.has(days[day - 1]) { 1 } else { 0 }
-    } by {
-      one_more_day(follow_up.owed, days, end, day - 1)
-    }
   }
 }

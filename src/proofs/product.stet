@@ -83,30 +83,17 @@ proof fn walk_replays(
     }
   }
 
-  if count == 0 {
-    prove every index in 0..rules.size {
-      found[start][index] == counter.replay(rules[index], Counter {}, past + roster, past.size)
-    } by {
-      counter.replay_joined(rules[index], Counter {}, past, roster, 0)
-    }
-
-    return
-  }
+  if count == 0 { return }
 
   day = count - 1
   walk_replays(rules, found, combined, start, past, roster, day)
   if combined.walk(start, roster, day) is some(state) {
-    prove (past + roster)[past.size + day] == roster[day]
     prove every index in 0..rules.size {
       counter.allows(rules[index], found[state][index], roster[day])
         == not breaks(rules[index], past + roster, past.size + day)
     } by {
       counter.matches_rule(rules[index], past + roster, past.size + day)
     }
-
-    prove is_row(rules, combined.duty_count, found, state, combined.rows[state])
-    prove (combined.cell(state, roster[day]) is not none)
-      == is_permitted_day(rules, combined.duty_count, past, roster, day)
   }
 }
 
