@@ -20,3 +20,15 @@ SPEC.md leaves these open. Each has the answer that the program uses today.
 4. Rest owed at the start of a roster is never forgotten.
 5. The table is as small as it can be: no two states have the same future choices.
 6. A line that the program doesn't understand is refused, and never skipped.
+
+## Other rules that a user would notice
+- The roster's last day is as far as the program looks. A duty is still offered if it leads to a dead
+  end after that day, and the warning about the dead end is the only sign.
+- A name begins with a letter, goes on with letters, digits, - or _, and is printed in lower case.
+  It can't be `fresh`, or a word that shapes a rule, such as `after` or `or`.
+- A rule that holds back the very duty that it demands is refused.
+- A crew member can have only one line, whatever the case of the name.
+- A mistake in either file stops the run before anything is printed. A roster that can't be
+  completed doesn't stop the others from being planned.
+- Only the latest earlier breach of each rule is reported, and it doesn't change the exit code.
+- If separate sets of rules each make a roster impossible, only one set is named.

@@ -1,4 +1,92 @@
 # Crew Rules to Lookup
 
-Compiles offshore work and rest rules into a minimal table of the duties that a crew member may take
-next. SPEC.md describes it.
+`crew-rules` compiles offshore work and rest rules into the smallest table of the duties that a crew
+member may take next, and uses it to show what can go on the blank days of a roster.
+
+    stet build
+    tmp/main table examples/small.rules
+    tmp/main options examples/trinidad.rules examples/march.roster
+
+It exits with 1 if someone's roster can't be completed, with 2 for a mistake in a file or on the
+command line, and with 3 if its output was lost.
+
+## Rules
+
+    duties day night rest
+    at most 3 day or night in a row
+    after night take 2 rest
+
+`table` turns those into this. Start at state 0, and look up each day's duty to find the next state.
+
+    state  day  night  rest  first reached by
+        0    1      2     0  fresh
+        1    3      4     0  fresh, 1 day
+        2    -      4     5  fresh, 1 night
+        3    5      6     0  fresh, 2 day
+        4    -      6     5  fresh, 1 day, 1 night
+        5    -      -     0  fresh, 1 night, 1 rest
+        6    -      -     5  fresh, 2 day, 1 night
+
+| Line | Meaning |
+|-|-|
+| `duties day night travel rest` | Each day has one of these. This line comes first. |
+| `offshore means day or night` | Names a group, for the lines below it. |
+| `at most 14 offshore in a row` | No run is longer. |
+| `at least 2 rest in a row` | A run that has begun can't end sooner. |
+| `after night take 2 rest` | When a run of nights ends, the next 2 days are rest. |
+| `after night take 2 rest before offshore` | When it ends, there's no offshore day until there have been 2 of rest. Other duties, such as travel, may come before or between them. |
+| `after 8 offshore take 7 rest before offshore` | The same, but only for a run of 8 days or more. |
+| `between offshore and rest take 1 travel` | Going either way needs at least 1 day of travel first. |
+
+Wherever a rule names a duty, it can name a group, or several with `or`. In both kinds of file, case
+and commas don't matter, and `#` begins a comment. If the rules can leave someone with no duty at
+all, both commands warn you and show how.
+
+## Rosters
+Each crew member has a line, with the days just before the roster, a `|`, and the days to plan. A
+`?` is a blank day, a group is a day that's partly decided, and a number repeats what follows it.
+
+    Keisha: 7 rest, travel, 10 day, travel, 4 rest | 4 ?, offshore, 5 ?
+
+With examples/trinidad.rules, `options` prints:
+
+    Keisha
+      Owed at the start: 3 days for line 11 (after 8 offshore take 7 rest before offshore)
+      Owed when this run ends: 1 day for line 12 (between offshore and rest take 1 travel)
+      days  written       may take
+      1-3   ?             rest
+      4     ?             travel
+      5     day or night  day or night
+      6     ?             day or night or travel
+      7-10  ?             day or night or travel or rest
+
+Each offer holds by itself, and taking one can rule out another, so write your choice in and run it
+again. If a roster can't be completed, you get the first day that fails and the rules that cause it.
+
+The days before the `|` have to go back far enough to show what's owed, or the line is refused. Or
+begin them with `fresh`, which is your word that at that point nothing was owed and no run, even of
+rest, was under way. So a new hire who has to travel out is `fresh, 2 rest`, and not just `fresh`.
+
+## What's proved
+These hold for any rules and any roster, once the files have been read. What a rule means is defined
+in src/rules.stet, by the days themselves and without counters.
+
+- **The table accepts exactly the rosters that the rules accept.** That's proved outright for the
+  counters and their combination. The merging is checked on every run, by a proved check that stops
+  the program if it ever joined states with different choices.
+- **A duty is offered for a day if, and only if, the whole roster can be completed with it.** A
+  roster is called impossible only if it is.
+- **Rest owed at the start is never forgotten.** Each roster is judged together with the days before
+  it, even if those broke a rule. Unless a line says `fresh`, it's only accepted if no earlier days
+  could change the answer.
+
+These are only tested:
+- That the table is the smallest possible, against a slow method, on random rules and random tables.
+- Reading the two files, and printing the table and the offers.
+- The explanations: the days owed, earlier breaches, dead ends, and the day and the rules that are
+  blamed for an impossible roster.
+
+## Size
+There's no limit but memory. The example's table has 72 states, and planning a year with it for 1,000
+people takes under a second. Debts that can run side by side multiply the states: a table of 1.4
+million took 10 seconds and 2.4 GB.
