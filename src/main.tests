@@ -204,3 +204,11 @@ test "a name can't send commands to the terminal" with scenarios {
     expect options("A\u{1b}[2Jnn: fresh |").stdout == "A\u{fffd}[2Jnn\n  No days to plan.\n"
   })
 }
+
+test "an empty rules file or a wrong command line exits with 2" with scenarios {
+  with_rules("", () => {
+    expect run_command("table rules")
+      == CommandResult { exit_code: 2, stderr: "crew-rules: rules: there's no \"duties\" line\n" }
+    expect run_command(each("", "options rules", "compile rules")).exit_code == 2
+  })
+}

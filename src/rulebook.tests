@@ -54,6 +54,11 @@ test complaint {
   "never night"                            => `3: expected "at most", "at least", "after", "between" or "NAME means", but found "never"`
 }
 
+test "a name may have digits, dashes and underscores, but no other marks" {
+  expect parse("duties on-call shift_2").duties == ["on-call", "shift_2"]
+  expect parse(each("duties day?", "duties a|b", "duties a:b")) fails Mistake { line: some(1), .. }
+}
+
 test "the duties come first" {
   expect parse("# nothing") fails Mistake { line: none, .. }
   expect parse("duties") fails Mistake { line: some(1), .. }
