@@ -2,7 +2,6 @@ import random
 import ./compiler
 import ./model
 import ./rulebook
-import ./rules { Rule }
 
 const day: Duty = 0
 const night: Duty = 1
@@ -37,13 +36,6 @@ test "nothing is offered if the roster can't be finished" {
 
 test "an empty roster is complete" { expect outcome([night], []) == :offers([]) }
 
-// Tries every way to fill the slots.
-fn solutions(written: [Rule], past: [Duty], slots: [Duties]) -> List<List<Duty>> {
-  model.all_rosters(slots.size).filter(roster => {
-    (every at, duty in roster { slots[at].has(duty) }) and model.accepts(written, past, roster)
-  })
-}
-
 test "the offers are what trying every roster finds" (seed: u64) {
   var rng = random.new(seed)
   written = model.random_rules(edit rng)
@@ -55,15 +47,15 @@ test "the offers are what trying every roster finds" (seed: u64) {
   compiled = compiler.compile(written, model.duty_count, [[], past])
   match complete(compiled, compiled.starts[1], slots) {
     :offers(offers) => {
-      whole = solutions(written, past, slots)
+      whole = model.solutions(written, past, slots)
       expect not whole.is_empty() and offers.size == slots.size
       for at, slot in slots {
         expect offers[at] == slot.filter(duty => whole.any(roster => roster[at] == duty))
       }
     }
     :stuck(at) => {
-      expect not solutions(written, past, slots[..at]).is_empty()
-      expect solutions(written, past, slots[..at + 1]).is_empty()
+      expect not model.solutions(written, past, slots[..at]).is_empty()
+      expect model.solutions(written, past, slots[..at + 1]).is_empty()
     }
   }
 }

@@ -59,6 +59,13 @@ pub fn all_rosters(size: Size) -> List<List<Duty>> {
   rosters
 }
 
+// Tries every way to fill the slots.
+pub fn solutions(rules: [Rule], past: [Duty], slots: [Duties]) -> List<List<Duty>> {
+  all_rosters(slots.size).filter(roster => {
+    (every at, duty in roster { slots[at].has(duty) }) and accepts(rules, past, roster)
+  })
+}
+
 pub fn random_days(edit rng: random.Rng, most: Size) -> List<Duty> {
   List.filled_by(rng.below(most + 1), _ => rng.below(duty_count))
 }

@@ -22,15 +22,18 @@ fn day_count(days: Int) -> Text { days.with_noun("day", "days") }
 
 fn carry_over_lines(book: Rulebook, member: Member) -> List<Text> {
   var breaches = List<Text>(), debts = List<Text>()
-  for index, rule in book.rules {
-    source = book.cite(index)
-    if member.past.last_breach(rule) is some(days_ago) {
-      breaches.push("Broken {day_count(days_ago)} before the start: {source}")
-    }
+  for rule in book.written {
+    source = rule.cite()
+    for part in rule.parts {
+      if member.past.last_breach(part) is some(days_ago) {
+        breaches.push("Broken {day_count(days_ago)} before the start: {source}")
+      }
 
-    match member.past.debt(rule) else continue {
-      :now(days) => debts.push("Owed at the start: {day_count(days)} for {source}")
-      :when_run_ends(days) => debts.push("Owed when this run ends: {day_count(days)} for {source}")
+      match member.past.debt(part) else continue {
+        :now(days) => debts.push("Owed at the start: {day_count(days)} for {source}")
+        :when_run_ends(days) =>
+          debts.push("Owed when this run ends: {day_count(days)} for {source}")
+      }
     }
   }
 
@@ -70,8 +73,8 @@ fn stuck_lines(book: Rulebook, member: Member, day: Size) -> List<Text> {
   }
 
   var lines: List<Text> = ["This roster can't be completed: day {day + 1} {problem}, because of"]
-  for rule in planner.rules_to_blame(book.rules, book.duties.size, member, day) {
-    lines.push_unique("  {book.cite(rule)}")  // A "between" line is two rules.
+  for rule in planner.rules_to_blame(book.written, book.duties.size, member, day) {
+    lines.push("  {rule.cite()}")
   }
 
   lines

@@ -3,6 +3,7 @@ import ./compiler
 import ./completion { Outcome }
 import ./lookup { Table }
 import ./roster { Member }
+import ./rulebook { WrittenRule }
 import ./rules { Duty, Rule, permits }
 
 pub data Plan {
@@ -54,14 +55,19 @@ pub fn plan(rules: [Rule], duty_count: Size, crew: [Member]) -> Plan {
   Plan { lookup, outcomes }
 }
 
-// For a member who's stuck on `day`, returns the positions of some rules that are enough to cause
-// that, and none of which could be left out.
-pub fn rules_to_blame(rules: [Rule], duty_count: Size, member: Member, day: Size) -> List<Size> {
-  var blamed: List<Size> = List.filled_by(rules.size, index => index)
+// For a member who's stuck on `day`, returns some rules that are enough to cause that, and none of
+// which could be left out.
+pub fn rules_to_blame(
+  written: [WrittenRule],
+  duty_count: Size,
+  member: Member,
+  day: Size,
+) -> List<WrittenRule> {
+  var blamed = copy written
   pasts = [member.past.days]
-  for index in reverse 0..rules.size {
-    others = blamed.filter(other => other != index)
-    lookup = compiler.compile(others.map(other => rules[other]), duty_count, pasts)
+  for index in reverse 0..written.size {
+    others = blamed[..index] + blamed[index + 1..]
+    lookup = compiler.compile(others.flat_map(rule => rule.parts), duty_count, pasts)
     if completion.complete(lookup, lookup.starts[0], member.slots[..day + 1]) is :stuck(_) {
       blamed = others
     }

@@ -69,9 +69,10 @@ fn read_past(book: Rulebook, take line: Words) -> Past {
     past.days.grow_by(days, duty)
   }
 
-  if book.rules.find_where(rule => not past.settles(rule)) is some(rule) {
+  if book.written.first_where(rule => rule.parts.any(part => not past.settles(part)))
+      is some(rule) {
     fail line.mistake(
-      "the days before the | don't go back far enough for the rule on {book.cite(rule)}. "
+      "the days before the | don't go back far enough for the rule on {rule.cite()}. "
         + `List earlier days, or begin with "fresh" if nothing was owed or under way before them`
     )
   }

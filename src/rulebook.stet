@@ -3,12 +3,25 @@ import unicode
 import ./rules { Duties, FollowUp, Rule, Run }
 import ./words { Line, Mistake, Words }
 
+// A rule as its writer sees it. A "between" line has a part for each direction, and others have
+// one.
+pub data WrittenRule { line: Line, parts: List<Rule> }
+
+// Returns the rule's line number and its words, for a message.
+pub fn WrittenRule.cite(self) -> Text {
+  "line {@line.number} ({@line.text.words().list().join(" ")})"
+}
+
+pub spec fn parts_of(written: [WrittenRule]) -> [Rule] { written.flat_map(rule => rule.parts) }
+
 pub type Rulebook {
   pub readonly duties: List<Text> = [],
+  pub readonly written: List<WrittenRule> = [],
   pub readonly rules: List<Rule> = [],
-  sources: List<Line> = [],          // The line that each rule came from.
   names: Map<Text, Duties> = Map(),  // Each duty and each group.
 }
+  // The rules that are compiled are just those that the messages cite.
+  claim @rules == parts_of(@written)
 
 const keywords: List<Text> = [
   "after", "and", "at", "before", "between", "duties", "fresh", "in", "means", "or", "take",
@@ -18,11 +31,8 @@ pub fn parse(text: Str) -> Rulebook {
   var book = Rulebook {}
   for line in words.lines(text) {
     var words_left = Words(line.number, line.text)
-    for rule in book.read_line(edit words_left) {
-      book.rules.push(rule)
-      book.sources.push(line)
-    }
-
+    parts = book.read_line(edit words_left)
+    if not parts.is_empty() { book.add(WrittenRule { line, parts }) }
     words_left.demand_end()
   }
 
@@ -33,13 +43,12 @@ pub fn parse(text: Str) -> Rulebook {
   book
 }
 
-pub fn Rulebook.all_duties(self) -> Duties { List.filled_by(@duties.size, duty => duty) }
-
-// Returns a rule's line number and its words, for a message.
-pub fn Rulebook.cite(self, rule: Size) -> Text {
-  source = @sources[rule]
-  "line {source.number} ({source.text.words().list().join(" ")})"
+fn Rulebook.add(edit self, take rule: WrittenRule) {
+  @rules.extend(rule.parts)
+  @written.push(rule)
 }
+
+pub fn Rulebook.all_duties(self) -> Duties { List.filled_by(@duties.size, duty => duty) }
 
 // Reads the name of one duty or one group.
 pub fn Rulebook.read_name(self, edit line: Words) -> Duties {

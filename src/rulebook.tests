@@ -30,11 +30,16 @@ test "between is a follow-up in each direction" {
   )
 }
 
+test "between is still one rule to its writer" {
+  book = parse(heading + "between offshore and rest take 2 travel\nat most 2 travel in a row")
+  expect book.written.map(rule => (rule.line.number, rule.parts.size)) == [(3, 2), (4, 1)]
+}
+
 test "case, comments, a byte-order mark and any line ending" {
   book = parse("\u{feff}Duties Día, REST\r\n\r\n# why\rAt most 2 DÍA in a row  # note\n")
   expect book.duties == ["día", "rest"]
   expect book.rules == [:at_most(Run { duties: [0], days: 2 })]
-  expect book.cite(0) == "line 4 (At most 2 DÍA in a row)"
+  expect book.written[0].cite() == "line 4 (At most 2 DÍA in a row)"
 }
 
 test complaint {

@@ -2,7 +2,7 @@
 import unicode
 import ./counter
 import ./lookup { Table }
-import ./rulebook { Rulebook }
+import ./rulebook { Rulebook, WrittenRule }
 import ./rules { Duty }
 
 data Stretch { duty: Duty, days: Size }
@@ -55,6 +55,10 @@ pub fn text(book: Rulebook, lookup: Table) -> Text {
     + unicode.format_table(lines, List.filled(book.duties.size + 1, unicode.Align.right))
 }
 
+fn forbids(rule: WrittenRule, past: [Duty], duty: Duty) -> Bool {
+  rule.parts.any(part => not counter.allows(part, counter.after(part, past), duty))
+}
+
 // If the rules can leave someone with no duty to take, says how, and what rules out each duty.
 pub fn dead_end_warning(book: Rulebook, lookup: Table) -> Text? {
   // A minimal table has at most one such state.
@@ -63,9 +67,9 @@ pub fn dead_end_warning(book: Rulebook, lookup: Table) -> Text? {
   past = route.flat_map(stretch => List.filled(stretch.days, stretch.duty))
   var warning = "warning: the rules allow no duty at all after: {route_text(book, route)}"
   for duty, name in book.duties {
-    rule = book.rules.find_where(rule => not counter.allows(rule, counter.after(rule, past), duty))
+    rule = book.written.first_where(rule => forbids(rule, past, duty))
       else panic("the table only refuses what a rule forbids")
-    warning.add("\n  {name} would break {book.cite(rule)}")
+    warning.add("\n  {name} would break {rule.cite()}")
   }
 
   warning
