@@ -19,9 +19,19 @@ pub spec fn solves(lookup: Table, start: State, slots: [Duties], roster: [Duty])
   fits(slots, roster) and lookup.accepts(start, roster)
 }
 
+pub spec fn is_solvable(lookup: Table, start: State, slots: [Duties]) -> Bool {
+  any roster: List<Duty> { solves(lookup, start, slots, roster) }
+}
+
 // `slots` has the duties that each day could be given: one if it's decided, and all if it's blank.
 pub fn complete(lookup: Table, start: State, slots: [Duties]) -> Outcome {
-  claim (result is :offers(_)) == any roster: List<Duty> { solves(lookup, start, slots, roster) }
+  claim (result is :offers(_)) == is_solvable(lookup, start, slots)
+  claim if result is :stuck(day) {
+    day < slots.size
+      and is_solvable(lookup, start, slots[..day])
+      and not is_solvable(lookup, start, slots[..day + 1])
+  }
+
   claim if result is :offers(offers) {
     offers.size == slots.size and every day in 0..slots.size {
       every duty: Duty {
@@ -43,6 +53,8 @@ pub fn complete(lookup: Table, start: State, slots: [Duties]) -> Outcome {
 
     if next.list().is_empty() {
       proof unreached_day_has_no_solution(lookup, start, slots, day + 1)
+      proof reached_days_are_solvable(lookup, start, slots, day)
+      proof reached_days_are_solvable(lookup, start, slots, day + 1)
       return :stuck(day)
     }
 

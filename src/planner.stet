@@ -3,8 +3,10 @@ import ./compiler
 import ./completion { Outcome }
 import ./lookup { Table }
 import ./roster { Member }
-import ./rulebook { WrittenRule }
+import ./rulebook { WrittenRule, parts_of }
 import ./rules { Duty, Rule, permits }
+
+part proofs/planner
 
 pub data Plan {
   lookup: Table,            // Its first start is the fresh one, and the members' starts follow.
@@ -16,20 +18,36 @@ pub spec fn completes(rules: [Rule], duty_count: Int, member: Member, roster: [D
   completion.fits(member.slots, roster) and permits(rules, duty_count, member.past.days, roster)
 }
 
+// The member's first `days` days can be filled as they were written, within the rules.
+pub spec fn can_fill(rules: [Rule], duty_count: Int, member: Member, days: Int) -> Bool {
+  0 <= days <= member.slots.size and any roster: List<Duty> {
+    completion.fits(member.slots[..days], roster)
+      and permits(rules, duty_count, member.past.days, roster)
+  }
+}
+
+pub spec fn first_fails_on(rules: [Rule], duty_count: Int, member: Member, day: Int) -> Bool {
+  day < member.slots.size
+    and can_fill(rules, duty_count, member, day)
+    and not can_fill(rules, duty_count, member, day + 1)
+}
+
 // There are offers just if the roster can be completed, and a duty is offered for a day just if the
-// roster can be completed with it.
+// roster can be completed with it. Otherwise the day that's named is the first that fails.
 pub spec fn is_right(rules: [Rule], duty_count: Int, member: Member, outcome: Outcome) -> Bool {
-  :offers(offers) = outcome
-    else return every roster: List<Duty> { not completes(rules, duty_count, member, roster) }
-  (any roster: List<Duty> { completes(rules, duty_count, member, roster) })
-    and offers.size == member.slots.size
-    and every day in 0..offers.size {
-      every duty: Duty {
-        offers[day].has(duty) == any roster: List<Duty> {
-          completes(rules, duty_count, member, roster) and roster[day] == duty
+  match outcome {
+    :stuck(day) => first_fails_on(rules, duty_count, member, day)
+      and every roster: List<Duty> { not completes(rules, duty_count, member, roster) }
+    :offers(offers) => (any roster: List<Duty> { completes(rules, duty_count, member, roster) })
+      and offers.size == member.slots.size
+      and every day in 0..offers.size {
+        every duty: Duty {
+          offers[day].has(duty) == any roster: List<Duty> {
+            completes(rules, duty_count, member, roster) and roster[day] == duty
+          }
         }
       }
-    }
+  }
 }
 
 pub fn plan(rules: [Rule], duty_count: Size, crew: [Member]) -> Plan {
@@ -43,6 +61,11 @@ pub fn plan(rules: [Rule], duty_count: Size, crew: [Member]) -> Plan {
   for index, member in crew {
     invariant outcomes.size == index
       and every done in 0..index { is_right(rules, duty_count, crew[done], outcomes[done]) }
+
+    prove every roster: List<Duty> {
+      lookup.accepts(lookup.starts[index + 1], roster)
+        == permits(rules, duty_count, member.past.days, roster)
+    }
 
     prove every roster: List<Duty> {
       completion.solves(lookup, lookup.starts[index + 1], member.slots, roster)
@@ -63,15 +86,43 @@ pub fn rules_to_blame(
   member: Member,
   day: Size,
 ) -> List<WrittenRule> {
+  require day < member.slots.size
+  claim every rule in result { written.has(rule) }
+  claim can_fill(parts_of(result), duty_count, member, day + 1)
+    == can_fill(parts_of(written), duty_count, member, day + 1)
+  claim every index in 0..result.size {
+    can_fill(parts_of(result.without(index)), duty_count, member, day + 1)
+  }
+
   var blamed = copy written
-  pasts = [member.past.days]
   for index in reverse 0..written.size {
-    others = blamed[..index] + blamed[index + 1..]
-    lookup = compiler.compile(others.flat_map(rule => rule.parts), duty_count, pasts)
-    if completion.complete(lookup, lookup.starts[0], member.slots[..day + 1]) is :stuck(_) {
+    invariant index <= blamed.size and every rule in blamed { written.has(rule) }
+    invariant can_fill(parts_of(blamed), duty_count, member, day + 1)
+      == can_fill(parts_of(written), duty_count, member, day + 1)
+    invariant are_needed(blamed, index, duty_count, member, day + 1)
+
+    var others = copy blamed
+    others.remove(index)
+    prove others == blamed.without(index)
+    if is_stuck(others, duty_count, member, day + 1) {
+      proof others_stay_needed(blamed, index, duty_count, member, day + 1)
+      proof fewer_rules_allow_more(written, others, duty_count, member, day + 1)
       blamed = others
     }
   }
 
   blamed
+}
+
+// Returns true if these rules leave no way to fill the member's first `days` days.
+fn is_stuck(written: [WrittenRule], duty_count: Size, member: Member, days: Size) -> Bool {
+  claim result == not can_fill(parts_of(written), duty_count, member, days)
+
+  lookup = compiler.compile(written.flat_map(rule => rule.parts), duty_count, [member.past.days])
+  prove every roster: List<Duty> {
+    lookup.accepts(lookup.starts[0], roster)
+      == permits(parts_of(written), duty_count, member.past.days, roster)
+  }
+
+  completion.complete(lookup, lookup.starts[0], member.slots[..days]) is :stuck(_)
 }

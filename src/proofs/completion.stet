@@ -146,6 +146,28 @@ proof fn reached_end_has_solution(lookup: Table, start: State, slots: [Duties]) 
   }
 }
 
+proof fn later_slots_are_ignored(lookup: Table, start: State, slots: [Duties], end: Int, day: Int) {
+  require 0 <= day <= end <= slots.size
+  claim every state: State {
+    reaches(lookup, start, slots[..end], day, state) == reaches(lookup, start, slots, day, state)
+  }
+
+  if day > 0 { later_slots_are_ignored(lookup, start, slots, end, day - 1) }
+}
+
+proof fn reached_days_are_solvable(lookup: Table, start: State, slots: [Duties], day: Int) {
+  require 0 <= day <= slots.size <= Size.max_items()
+  claim is_solvable(lookup, start, slots[..day])
+    == any state: State { reaches(lookup, start, slots, day, state) }
+
+  later_slots_are_ignored(lookup, start, slots, day, day)
+  if any state: State { reaches(lookup, start, slots, day, state) } {
+    reached_end_has_solution(lookup, start, slots[..day])
+  } else {
+    unreached_day_has_no_solution(lookup, start, slots[..day], day)
+  }
+}
+
 proof fn ways_are_solutions(lookup: Table, start: State, slots: [Duties], day: Int, duty: Duty) {
   require 0 <= day < slots.size <= Size.max_items()
   claim is_on_a_way(lookup, start, slots, day, duty)
