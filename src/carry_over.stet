@@ -1,6 +1,6 @@
 // What the days before a roster carry into it.
-import ./counter { Counter }
-import ./rules { Days, Duty, FollowUp, Rule, breaks, days_had, ends_run, has_run, permits }
+import ./counter { Count, Counter }
+import ./rules { Duty, FollowUp, Rule, breaks, days_had, ends_run, has_run, permits }
 
 part proofs/carry_over
 
@@ -53,16 +53,21 @@ pub fn Past.last_breach(self, rule: Rule) -> Size? {
   days_ago
 }
 
-pub type Debt = now(Days) | when_run_ends(Days)
+// These don't add up, since the count starts again when the current run ends.
+pub data Debt { now: Count = 0, when_run_ends: Count = 0 }
 
 // Returns the days that the rule is owed as the roster begins.
-pub fn Past.debt(self, rule: Rule) -> Debt? {
+pub fn Past.debt(self, rule: Rule) -> Debt {
   Counter { run, owed } = counter.after(rule, @days)
   match rule {
-    :at_least(least) if 0 < run < least.days => :now(least.days - run)
-    :follow_up(follow_up) if run >= follow_up.run.days => :when_run_ends(follow_up.days)
-    :follow_up(_) if owed > 0 => :now(owed)
-    :at_most(_) | :at_least(_) | :follow_up(_) => none
+    :at_most(_) => Debt {}
+    :at_least(least) => Debt { now: if run == 0 { 0 } else { least.days - run } }
+    :follow_up(follow_up) if run >= follow_up.run.days => {
+      // What's left from an earlier run only matters if it limits how this one can go on.
+      is_held_back = follow_up.run.duties.any(duty => follow_up.held_back.has(duty))
+      Debt { now: if is_held_back { owed } else { 0 }, when_run_ends: follow_up.days }
+    }
+    :follow_up(_) => Debt { now: owed }
   }
 }
 

@@ -30,13 +30,51 @@ test "a past that's too short could hide a debt or the start of a run" {
 }
 
 test "debts" {
-  expect fresh([night]).debt(two_rest) == :when_run_ends(2)
-  expect fresh([night, travel]).debt(two_rest) == :now(2)
-  expect fresh([night, rest, travel]).debt(two_rest) == :now(1)
-  expect fresh([night, rest, rest]).debt(two_rest) is none
-  expect fresh([night]).debt(at_least_three) == :now(2)
-  expect fresh([night, night, night]).debt(at_least_three) is none
-  expect fresh([night]).debt(at_most_two) is none
+  expect fresh([night]).debt(two_rest) == Debt { when_run_ends: 2 }
+  expect fresh([night, travel]).debt(two_rest) == Debt { now: 2 }
+  expect fresh([night, rest, travel]).debt(two_rest) == Debt { now: 1 }
+  expect fresh([night, rest, rest]).debt(two_rest) == Debt {}
+  expect fresh([night]).debt(at_least_three) == Debt { now: 2 }
+  expect fresh([night, night, night]).debt(at_least_three) == Debt {}
+  expect fresh([night]).debt(at_most_two) == Debt {}
+}
+
+test "a new run doesn't hide the rest that's still owed for the last one" {
+  expect fresh([night, rest, night]).debt(two_rest) == Debt { now: 1, when_run_ends: 2 }
+}
+
+// Returns the fewest days of `payment` that the plain reading asks for before it allows `wanted`.
+fn days_demanded(rule: Rule, past: [Duty], payment: Duty, wanted: Duty) -> Int {
+  var days = copy past
+  while not model.accepts([rule], days, [wanted]) { days.push(payment) }
+  days.size - past.size
+}
+
+test "the days owed to a short run are those that it needs before it may end" (seed: u64) {
+  var rng = random.new(seed)
+  rule = Rule.at_least(Run { duties: [night, travel], days: 1 + rng.below(5) })
+  past = model.random_days(edit rng, 8)
+  expect fresh(past).debt(rule) == Debt { now: days_demanded(rule, past, night, rest) }
+}
+
+test "the rest owed is the least that has to be taken before a duty that's held back" (seed: u64) {
+  var rng = random.new(seed)
+  work: List<List<Duty>> = [[night], [travel], [night, travel]]
+  run = Run { duties: work[rng.below(3)], days: 1 + rng.below(3) }
+  held_back = work[rng.below(3)]
+  rule = Rule.follow_up(FollowUp { run, days: 1 + rng.below(4), owed: [rest], held_back })
+  past = model.random_days(edit rng, 10)
+  debt = fresh(past).debt(rule)
+  is_on_run = past.last_items(run.days).count(duty => run.duties.has(duty)) == run.days
+  for duty in held_back {
+    if not is_on_run {
+      expect debt == Debt { now: days_demanded(rule, past, rest, duty) }
+      continue
+    }
+
+    expect debt.when_run_ends == 1 + days_demanded(rule, past + [rest], rest, duty)
+    expect (debt.now == 0) == run.duties.all(next => model.accepts([rule], past, [next]))
+  }
 }
 
 test "a run isn't called too short if it may have begun before the listed days" {

@@ -29,10 +29,13 @@ fn carry_over_lines(book: Rulebook, member: Member) -> List<Text> {
         breaches.push("Broken {day_count(days_ago)} before the start: {source}")
       }
 
-      match member.past.debt(part) else continue {
-        :now(days) => debts.push("Owed at the start: {day_count(days)} for {source}")
-        :when_run_ends(days) =>
-          debts.push("Owed when this run ends: {day_count(days)} for {source}")
+      debt = member.past.debt(part)
+      if debt.now > 0 {
+        debts.push("Owed at the start: {day_count(debt.now)} for {source}")
+      }
+
+      if debt.when_run_ends > 0 {
+        debts.push("Owed when this run ends: {day_count(debt.when_run_ends)} for {source}")
       }
     }
   }
