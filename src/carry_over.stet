@@ -1,6 +1,6 @@
 // What the days before a roster carry into it.
 import ./counter { Count, Counter }
-import ./rules { Duty, FollowUp, Rule, breaks, days_had, ends_run, has_run, permits }
+import ./rules { Duty, FollowUp, Rule, Run, breaks, days_had, ends_run, has_run, permits }
 
 part proofs/carry_over
 
@@ -58,6 +58,20 @@ pub data Debt { now: Count = 0, when_run_ends: Count = 0 }
 
 // Returns the days that the rule is owed as the roster begins.
 pub fn Past.debt(self, rule: Rule) -> Debt {
+  // The two lemmas below tie `now` to what the rules demand.
+  claim match rule {
+    :at_most(_) => result == Debt {}
+    :at_least(least) =>
+      result.when_run_ends == 0 and (result.now == 0 or has_run(least.duties, @days, @days.size, 1))
+    :follow_up(follow_up) => result.when_run_ends
+      == if has_run(follow_up.run.duties, @days, @days.size, follow_up.run.days) {
+        follow_up.days
+      } else {
+        0
+      }
+  }
+
+  proof counter.replay_counts_run(rule, @days, @days.size)
   Counter { run, owed } = counter.after(rule, @days)
   match rule {
     :at_most(_) => Debt {}
@@ -68,6 +82,43 @@ pub fn Past.debt(self, rule: Rule) -> Debt {
       Debt { now: if is_held_back { owed } else { 0 }, when_run_ends: follow_up.days }
     }
     :follow_up(_) => Debt { now: owed }
+  }
+}
+
+// A run that's under way may end once it has had the days that are shown as owed, and no sooner.
+pub proof fn short_run_needs_its_debt(least: Run, past: Past, roster: [Duty], day: Int) {
+  require 0 <= day < roster.size and not least.duties.has(roster[day])
+  require has_run(least.duties, past.days + roster, past.days.size + day, day + 1)
+  claim breaks(:at_least(least), past.days + roster, past.days.size + day)
+    == (day < past.debt(:at_least(least)).now)
+
+  counter.replay_counts_run(:at_least(least), past.days, past.days.size)
+}
+
+// A duty is held back until the days that are shown as owed at the start have been had. After that,
+// only a run that ends within the roster can hold it back.
+pub proof fn follow_up_needs_its_debt(follow_up: FollowUp, past: Past, roster: [Duty], day: Int) {
+  require 0 <= day < roster.size and follow_up.held_back.has(roster[day])
+  claim breaks(:follow_up(follow_up), past.days + roster, past.days.size + day)
+    == (days_had(follow_up.owed, roster, 0, day) < past.debt(:follow_up(follow_up)).now
+      or any end in 0..day + 1 {
+        ends_run(follow_up.run, past.days + roster, past.days.size + end)
+          and days_had(follow_up.owed, roster, end, day) < follow_up.days
+      })
+
+  counter.replay_counts_run(:follow_up(follow_up), past.days, past.days.size)
+  counter.replay_counts_debt(follow_up, past.days, past.days.size)
+  earlier_runs_leave_the_counted_debt(follow_up, past.days, roster, day)
+  prove every end in past.days.size..past.days.size + day + 1 {
+    days_had(follow_up.owed, past.days + roster, end, past.days.size + day)
+      == days_had(follow_up.owed, roster, end - past.days.size, day)
+  }
+
+  if has_run(follow_up.run.duties, past.days, past.days.size, follow_up.run.days)
+      and not follow_up.run.duties.has(roster[day])
+      and roster.find_where(duty => not follow_up.run.duties.has(duty)) is some(end) {
+    prove end <= day and ends_run(follow_up.run, past.days + roster, past.days.size + end)
+    prove days_had(follow_up.owed, roster, end, day) <= days_had(follow_up.owed, roster, 0, day)
   }
 }
 

@@ -1,7 +1,7 @@
 // What a counter's two numbers say about the days that it has counted.
 part of counter
 
-spec fn is_run_length(run: Run, days: [Duty], day: Int, length: Int) -> Bool {
+pub spec fn is_run_length(run: Run, days: [Duty], day: Int, length: Int) -> Bool {
   0 <= length <= run.days
     and has_run(run.duties, days, day, length)
     and (length == run.days or length == day or not run.duties.has(days[day - length - 1]))
@@ -9,7 +9,7 @@ spec fn is_run_length(run: Run, days: [Duty], day: Int, length: Int) -> Bool {
 
 // On the morning of `day`, `owed` is the most that's left to pay for a run that ended before
 // `limit`.
-spec fn is_debt(follow_up: FollowUp, days: [Duty], limit: Int, day: Int, owed: Int) -> Bool {
+pub spec fn is_debt(follow_up: FollowUp, days: [Duty], limit: Int, day: Int, owed: Int) -> Bool {
   0 <= owed <= follow_up.days
     and (every end in 0..limit {
       if ends_run(follow_up.run, days, end) {
@@ -22,14 +22,14 @@ spec fn is_debt(follow_up: FollowUp, days: [Duty], limit: Int, day: Int, owed: I
     })
 }
 
-proof fn replay_counts_run(rule: Rule, days: [Duty], day: Int) {
+pub proof fn replay_counts_run(rule: Rule, days: [Duty], day: Int) {
   require 0 <= day <= days.size
   claim is_run_length(rule.run(), days, day, replay(rule, Counter {}, days, day).run)
 
   if day > 0 { replay_counts_run(rule, days, day - 1) }
 }
 
-proof fn replay_counts_debt(follow_up: FollowUp, days: [Duty], day: Int) {
+pub proof fn replay_counts_debt(follow_up: FollowUp, days: [Duty], day: Int) {
   require 0 <= day <= days.size
   claim is_debt(
     follow_up,
