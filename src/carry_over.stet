@@ -85,6 +85,27 @@ pub fn Past.debt(self, rule: Rule) -> Debt {
   }
 }
 
+// Returns what a rule of several parts is owed. The same days pay both directions of a "between"
+// line, so their debts don't add up.
+pub fn Past.largest_debt(self, parts: [Rule]) -> Debt {
+  claim every part in parts {
+    @debt(part).now <= result.now and @debt(part).when_run_ends <= result.when_run_ends
+  }
+
+  claim result.now == 0 or any part in parts { @debt(part).now == result.now }
+  claim result.when_run_ends == 0
+    or any part in parts { @debt(part).when_run_ends == result.when_run_ends }
+
+  var largest = Debt {}
+  for part in parts {
+    debt = @debt(part)
+    largest.now = max(largest.now, debt.now)
+    largest.when_run_ends = max(largest.when_run_ends, debt.when_run_ends)
+  }
+
+  largest
+}
+
 // A run that's under way may end once it has had the days that are shown as owed, and no sooner.
 pub proof fn short_run_needs_its_debt(least: Run, past: Past, roster: [Duty], day: Int) {
   require 0 <= day < roster.size and not least.duties.has(roster[day])

@@ -140,6 +140,42 @@ test "someone who was kept offshore too long still gets their rest" with scenari
   })
 }
 
+test "a between line has one breach and one debt, though it goes both ways" with scenarios {
+  expected = """
+    Ann
+      Broken 2 days before the start: line 2 (between day and rest take 3 travel)
+      Owed at the start: 2 days for line 2 (between day and rest take 3 travel)
+      days  written  may take
+      1     ?        travel
+      2     ?        day or travel
+      3     ?        day or travel or rest
+
+    """
+  with_rules("duties day travel rest\nbetween day and rest take 3 travel", () => {
+    expect options("Ann: fresh, day, rest, travel, day, travel | 3 ?")
+      == CommandResult { stdout: expected }
+  })
+}
+
+test "days with the same offers share a line only if they were written alike" with scenarios {
+  expected = """
+    Ann
+      days  written       may take
+      1     night         night
+      2     ?             rest
+      3     rest          rest
+      4-5   day           day
+      6     day or night  day
+      7     ?             rest
+      8     day           day
+
+    """
+  with_rules(concat([small_rules, "at most 1 night in a row"]), () => {
+    expect options("Ann: fresh | night, ?, rest, 2 day, day or night, ?, day")
+      == CommandResult { stdout: expected }
+  })
+}
+
 test "a roster that can't be completed gets no offers, and the others still do" with scenarios {
   expected = """
     Ann

@@ -24,19 +24,17 @@ fn carry_over_lines(book: Rulebook, member: Member) -> List<Text> {
   var breaches = List<Text>(), debts = List<Text>()
   for rule in book.written {
     source = rule.cite()
-    for part in rule.parts {
-      if member.past.last_breach(part) is some(days_ago) {
-        breaches.push("Broken {day_count(days_ago)} before the start: {source}")
-      }
+    if rule.parts.filter_map(part => member.past.last_breach(part)).min() is some(days_ago) {
+      breaches.push("Broken {day_count(days_ago)} before the start: {source}")
+    }
 
-      debt = member.past.debt(part)
-      if debt.now > 0 {
-        debts.push("Owed at the start: {day_count(debt.now)} for {source}")
-      }
+    debt = member.past.largest_debt(rule.parts)
+    if debt.now > 0 {
+      debts.push("Owed at the start: {day_count(debt.now)} for {source}")
+    }
 
-      if debt.when_run_ends > 0 {
-        debts.push("Owed when this run ends: {day_count(debt.when_run_ends)} for {source}")
-      }
+    if debt.when_run_ends > 0 {
+      debts.push("Owed when this run ends: {day_count(debt.when_run_ends)} for {source}")
     }
   }
 
@@ -47,21 +45,55 @@ fn names(book: Rulebook, duties: Duties) -> Text {
   duties.map(duty => book.duties[duty]).join(" or ")
 }
 
-// Days in a row that read the same share a line.
+// Some days in a row, counted from 0, that share a line of the report.
+data Span { first: Size, last: Size, written: Duties, offered: Duties }
+
+// The spans have each of the first `days` days once, and in order.
+spec fn covers(spans: [Span], days: Int) -> Bool {
+  (if spans.is_empty() {
+    days == 0
+  } else {
+    spans[0].first == 0 and spans[spans.size - 1].last == days - 1
+  })
+    and (every span in spans { span.first <= span.last < days })
+    and every index in 1..spans.size { spans[index].first == spans[index - 1].last + 1 }
+}
+
+// Joins the days in a row that read the same.
+fn spans_of(slots: [Duties], offers: [Duties]) -> List<Span> {
+  require offers.size == slots.size
+  claim covers(result, slots.size)
+
+  // No day is shown with what was written for another, or with another's offers.
+  claim every span in result {
+    every day in span.first..span.last + 1 {
+      slots[day] == span.written and offers[day] == span.offered
+    }
+  }
+
+  var spans = List<Span>()
+  for day, slot in slots {
+    invariant covers(spans, day)
+
+    if spans.last() is some(span) and span.written == slot and span.offered == offers[day] {
+      spans[spans.size - 1].last = day
+    } else {
+      spans.push(Span { first: day, last: day, written: slot, offered: offers[day] })
+    }
+  }
+
+  spans
+}
+
 fn offer_lines(book: Rulebook, slots: [Duties], offers: [Duties]) -> List<Text> {
   if slots.is_empty() { return ["No days to plan."] }
-  var rows: List<List<Text>> = [["days", "written", "may take"]], first = 0
-  for day, slot in slots {
-    if day + 1 < slots.size and slots[day + 1] == slot and offers[day + 1] == offers[day] {
-      continue
-    }
-
+  var rows: List<List<Text>> = [["days", "written", "may take"]]
+  for span in spans_of(slots, offers) {
     rows.push([
-      if first == day { "{day + 1}" } else { "{first + 1}-{day + 1}" },
-      if slot.size == book.duties.size { "?" } else { names(book, slot) },
-      names(book, offers[day]),
+      if span.first == span.last { "{span.last + 1}" } else { "{span.first + 1}-{span.last + 1}" },
+      if span.written.size == book.duties.size { "?" } else { names(book, span.written) },
+      names(book, span.offered),
     ])
-    first = day + 1
   }
 
   unicode.format_table(rows, []).lines().map(line => "{line}")
