@@ -1,5 +1,10 @@
 // These tests run the real main on a simulated machine.
+import random
 import server/scenarios { CommandResult, run_command, write_file }
+import ./drawn_rules { RulesFile }
+import ./model
+import ./printed_table { PrintedRow }
+import ./rules { Duty }
 
 const small_rules: [u8] = embed "../examples/small.rules"
 const trinidad_rules: [u8] = embed "../examples/trinidad.rules"
@@ -246,5 +251,69 @@ test "an empty rules file or a wrong command line exits with 2" with scenarios {
     expect run_command("table rules")
       == CommandResult { exit_code: 2, stderr: "crew-rules: rules: there's no \"duties\" line\n" }
     expect run_command(each("", "options rules", "compile rules")).exit_code == 2
+  })
+}
+
+// Takes a random walk from a state, and compares each row on the way with the written rules.
+fn expect_walk_agrees(
+  edit rng: random.Rng,
+  file: RulesFile,
+  rows: [PrintedRow],
+  start: Size,
+  days: Size,
+) {
+  var state = start, past: List<Duty> = copy rows[start].route
+  for _ in 0..days {
+    allowed = file.all_duties().filter(duty => rows[state].cells[duty] is not none)
+    expect allowed
+      == file.all_duties().filter(duty => not file.rules.any(rule => rule.forbids(past, duty)))
+    duty = rng.choice(allowed) else return
+    past.push(duty)
+    state = rows[state].cells[duty] else panic("the duty is allowed")
+  }
+}
+
+fn expect_shortest_routes(rows: [PrintedRow]) {
+  expect rows[0].route.is_empty()
+  for state, row in rows {
+    var reached = 0
+    for duty in row.route {
+      reached = rows[reached].cells[duty] else panic("a route is refused")
+    }
+
+    expect reached == state
+    for cell in row.cells {
+      expect rows[cell else continue].route.size <= row.route.size + 1
+    }
+  }
+}
+
+fn expected_warning(file: RulesFile, rows: [PrintedRow]) -> Text {
+  dead_end = rows.first_where(row => row.cells.all(cell => cell is none)) else return ""
+  var warning = "warning: the rules allow no duty at all after: {dead_end.route_text}\n"
+  for duty, name in file.names {
+    rule = file.rules.first_where(rule => rule.forbids(dead_end.route, duty))
+      else panic("no rule forbids it")
+    warning.add("  {name} would break {rule.citation}\n")
+  }
+
+  warning
+}
+
+test "the table that's printed for a drawn file is exact and minimal" (seed: u64) with scenarios {
+  var rng = random.new(seed)
+  file = RulesFile.draw(edit rng)
+  with_rules(file.lines.join("\n"), () => {
+    outcome = run_command("table rules")
+    expect outcome.exit_code == 0
+    rows = printed_table.rows_of(outcome.stdout, file.names)
+    expect_shortest_routes(rows)
+    differs = model.differences(rows.map(row => row.cells))
+    for state in 0..rows.size {
+      expect_walk_agrees(edit rng, file, rows, state, 8)
+      expect not differs[state][..state].has(false)
+    }
+
+    expect outcome.stderr == expected_warning(file, rows)
   })
 }

@@ -2,39 +2,13 @@ import random
 import ./model
 import ./product
 
-// Returns whether each pair of states accepts different rosters, by the textbook's table filling.
-fn differences(rows: [Row]) -> List<List<Bool>> {
-  var differs = List.filled(rows.size, List.filled(rows.size, false)), is_changing = true
-  while is_changing {
-    is_changing = false
-    for a in 0..rows.size {
-      for b in 0..rows.size {
-        for duty in 0..rows[a].size {
-          differ = match (rows[a][duty], rows[b][duty]) {
-            (some(next_a), some(next_b)) => differs[next_a][next_b]
-            (none, none) => false
-            else => true
-          }
-
-          if differ and not differs[a][b] {
-            differs[a][b] = true
-            is_changing = true
-          }
-        }
-      }
-    }
-  }
-
-  differs
-}
-
 fn expect_minimal_and_equivalent(full: Table) {
   small = minimize(full)
 
   // With the two tables end to end, the states of one can be compared with those of the other.
   offset = small.rows.size
   moved = full.rows.map(row => row.map(cell => cell.map(state => State(state + offset))))
-  differs = differences(small.rows + moved)
+  differs = model.differences(small.rows + moved)
   for index, start in full.starts { expect not differs[small.starts[index]][start + offset] }
   for a in 0..offset {
     for b in 0..a { expect differs[a][b] }

@@ -1,7 +1,7 @@
 // A slow, plain reading of the rules that looks at whole runs and has no counters, and random rules
 // to try it on. It calls none of the program's functions.
 import random
-import ./lookup { State, Table }
+import ./lookup { Row, State, Table }
 import ./rules { Duties, Duty, FollowUp, Rule, Run }
 
 pub const duty_count = 3
@@ -48,6 +48,32 @@ pub fn follows(lookup_table: Table, start: State, roster: [Duty]) -> Bool {
   var state = start
   for duty in roster { state = lookup_table.rows[state][duty] else return false }
   true
+}
+
+// Returns whether each pair of states accepts different rosters, by the textbook's table filling.
+pub fn differences(rows: [Row]) -> List<List<Bool>> {
+  var differs = List.filled(rows.size, List.filled(rows.size, false)), is_changing = true
+  while is_changing {
+    is_changing = false
+    for a in 0..rows.size {
+      for b in 0..rows.size {
+        for duty in 0..rows[a].size {
+          differ = match (rows[a][duty], rows[b][duty]) {
+            (some(next_a), some(next_b)) => differs[next_a][next_b]
+            (none, none) => false
+            else => true
+          }
+
+          if differ and not differs[a][b] {
+            differs[a][b] = true
+            is_changing = true
+          }
+        }
+      }
+    }
+  }
+
+  differs
 }
 
 pub fn all_rosters(size: Size) -> List<List<Duty>> {
