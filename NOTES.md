@@ -31,4 +31,5 @@ SPEC.md leaves these open. Each has the answer that the program uses today.
 - A mistake in either file stops the run before anything is printed. A roster that can't be
   completed doesn't stop the others from being planned.
 - Only the latest earlier breach of each rule is reported, and it doesn't change the exit code.
-- If separate sets of rules each make a roster impossible, only one set is named.
+- If separate sets of rules each make a roster impossible, only one set is named. Later lines are
+  left out first.

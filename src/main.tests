@@ -1,6 +1,7 @@
 // These tests run the real main on a simulated machine.
 import random
 import server/scenarios { CommandResult, run_command, write_file }
+import ./drawn_roster { DrawnMember }
 import ./drawn_rules { RulesFile }
 import ./model
 import ./printed_table { PrintedRow }
@@ -315,5 +316,52 @@ test "the table that's printed for a drawn file is exact and minimal" (seed: u64
     }
 
     expect outcome.stderr == expected_warning(file, rows)
+  })
+}
+
+// The tests above check the layout, so the drawn ones compare just the words of each line.
+fn unpadded_lines(output: Str) -> List<Text> {
+  output.lines().map(line => line.words().list().join(" "))
+}
+
+test "the options that are printed for drawn files are what trying every roster finds" (seed: u64)
+    with scenarios {
+  var rng = random.new(seed)
+  file = RulesFile.draw(edit rng)
+  var roster_text = "", expected = List<Text>(), exit_code = 0
+  for name in ["Ann", "Bo", "Cy"] {
+    member = DrawnMember.draw(edit rng, file)
+    roster_text.add("{name}: fresh, {member.spell(edit rng, file)}\n")
+    if not expected.is_empty() { expected.push("") }
+    expected.push(name)
+    expected.append(member.breach_lines(file) + member.debt_lines(file) + member.plan_lines(file))
+    if member.is_stuck(file) { exit_code = 1 }
+  }
+
+  with_rules(file.lines.join("\n"), () => {
+    outcome = options(roster_text)
+    expect unpadded_lines(outcome.stdout) == expected
+    expect outcome.exit_code == exit_code
+    expect outcome.stderr == run_command("table rules").stderr
+  })
+}
+
+test "a line without fresh is refused, or its report is right whatever came earlier" (seed: u64)
+    with scenarios {
+  var rng = random.new(seed)
+  file = RulesFile.draw(edit rng)
+  listed = DrawnMember.draw(edit rng, file)
+  with_rules(file.lines.join("\n"), () => {
+    outcome = options("Ann: {listed.spell(edit rng, file)}")
+    if outcome.exit_code == 2 {
+      expect outcome.stdout == "" and outcome.stderr.contains("don't go back far enough")
+      return
+    }
+
+    report = unpadded_lines(outcome.stdout)[1..].filter(line => not line.starts_with("Broken"))
+    for _ in 0..5 {
+      member = DrawnMember { ..listed, past: drawn_roster.draw_past(edit rng, file) + listed.past }
+      expect report == member.debt_lines(file) + member.plan_lines(file)
+    }
   })
 }
