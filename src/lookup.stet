@@ -19,6 +19,15 @@ pub spec fn Table.cell(self, state: Int, duty: Duty) -> State? {
   if 0 <= state < @rows.size and duty < @rows[state].size { @rows[state][duty] } else { none }
 }
 
+// Every state that the table names has a row.
+pub spec fn Table.is_closed(self) -> Bool {
+  (every start in @starts { start < @rows.size }) and every row in @rows {
+    every cell in row {
+      if cell is some(next) { next < @rows.size }
+    }
+  }
+}
+
 // The state after the first `count` days of the roster, or none if the table refuses one of them.
 pub spec fn Table.walk(self, start: State, roster: [Duty], count: Int) -> State? {
   if count <= 0 or count > roster.size { return start }

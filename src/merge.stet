@@ -5,6 +5,7 @@ import ./rules { Duty }
 
 // Returns the smallest table that accepts the same rosters from each start.
 pub fn minimize(full: Table) -> Table {
+  proved require full.is_closed()
   claim result.starts.size == full.starts.size
   claim every index in 0..full.starts.size {
     every roster: List<Duty> {

@@ -3,6 +3,8 @@
 import ./lookup { State, Table }
 import ./rules { Duty }
 
+part proofs/partition
+
 // A group's states are `members[start..end]`, and the first `marked` of them are marked.
 data Group { start: Size, end: Size, marked: Size = 0 }
 
@@ -54,26 +56,50 @@ fn Partition.split_marked(edit self) {
 type Arrivals { ends: List<Size>, sources: List<State> }
 
 fn Arrivals.new(lookup: Table, duty: Duty) -> Arrivals {
+  proved require lookup.is_closed()
+  claim result.reverses(lookup, duty)
+
   var ends = List<Size>.filled(lookup.rows.size + 1, 0)
-  for row in lookup.rows {
+  for source, row in lookup.rows {
+    invariant ends.size == lookup.rows.size + 1
+    invariant every target in 0..ends.size {
+      ends[target] == arrival_count(lookup, duty, target, source)
+    }
+
     if row[duty] is some(target) { ends[target] += 1 }
   }
 
-  for state in 1..ends.size { ends[state] += ends[state - 1] }
+  for state in 1..ends.size {
+    invariant ends.size == lookup.rows.size + 1
+    invariant every target in 0..state { ends[target] == block_start(lookup, duty, target + 1) }
+    invariant every target in state..ends.size {
+      ends[target] == arrival_count(lookup, duty, target, lookup.rows.size)
+    }
+
+    ends[state] += ends[state - 1]
+  }
+
   var sources = List<State>.filled(ends[lookup.rows.size], 0)
   for source, row in lookup.rows {
+    invariant is_filled(lookup, duty, ends, sources, source)
+
     target = row[duty] else continue
+    proof next_source_fits(lookup, duty, ends, sources, source, target)
     ends[target] -= 1
     sources[ends[target]] = source
   }
 
-  Arrivals { ends, sources }
+  arrivals = Arrivals { ends, sources }
+  proof filled_blocks_reverse(lookup, duty, arrivals)
+  arrivals
 }
 
 fn Arrivals.at(self, state: State) -> [State] { @sources[@ends[state]..@ends[state + 1]] }
 
 // Returns a number for each state. Two states share one if they accept the same rosters.
 pub fn groups(lookup: Table) -> List<Size> {
+  proved require lookup.is_closed()
+
   columns = List.filled_by(lookup.duty_count, duty => Arrivals(lookup, duty))
   var partition = Partition(lookup.rows.size), done = 0
 

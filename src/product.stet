@@ -64,6 +64,7 @@ fn Found.row_of(edit self, rules: [Rule], duty_count: Size, state: State) -> Row
 // Each of `pasts` is the days that someone has had since they were fresh. It may break the rules.
 pub fn combine(rules: [Rule], duty_count: Size, pasts: [List<Duty>]) -> Table {
   claim result.is_exact(rules, duty_count, pasts)
+  claim result.is_closed()
 
   var found = Found {}, starts = List<State>(), rows = List<Row>()
   for index, past in pasts {
