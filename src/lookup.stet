@@ -1,6 +1,8 @@
 // A lookup table, which has a row for each state and a column for each duty.
 import ./rules { Duty, Rule, permits }
 
+part proofs/lookup
+
 // A row's position in its table.
 pub type State = Size
 
@@ -37,6 +39,16 @@ pub spec fn Table.walk(self, start: State, roster: [Duty], count: Int) -> State?
 
 pub spec fn Table.accepts(self, start: State, roster: [Duty]) -> Bool {
   @walk(start, roster, roster.size) is not none
+}
+
+// Unlike a List in code, this can be any length, so another day can always be added.
+pub spec data AnyRoster { days: List<Duty> }
+
+// This table's `state` accepts the same rosters as the other table's `other_state`.
+pub spec fn Table.has_same_future(self, state: State, other: Table, other_state: State) -> Bool {
+  every roster: AnyRoster {
+    @accepts(state, roster.days) == other.accepts(other_state, roster.days)
+  }
 }
 
 // From each start, the table accepts exactly the rosters that the rules accept after that past.
