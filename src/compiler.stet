@@ -7,6 +7,7 @@ import ./rules { Duty, Rule }
 // Each of `pasts` is the days that someone has had since they were fresh, and gets a start state.
 pub fn compile(rules: [Rule], duty_count: Size, pasts: [List<Duty>]) -> Table {
   claim result.is_exact(rules, duty_count, pasts)
+  claim result.has_distinct_futures()
 
   merge.minimize(product.combine(rules, duty_count, pasts))
 }

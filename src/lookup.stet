@@ -51,6 +51,14 @@ pub spec fn Table.has_same_future(self, state: State, other: Table, other_state:
   }
 }
 
+pub spec fn Table.has_distinct_futures(self) -> Bool {
+  every a in 0..@rows.size {
+    every b in 0..@rows.size {
+      if @has_same_future(a, self, b) { a == b }
+    }
+  }
+}
+
 // From each start, the table accepts exactly the rosters that the rules accept after that past.
 pub spec fn Table.is_exact(self, rules: [Rule], duty_count: Int, pasts: [List<Duty>]) -> Bool {
   @starts.size == pasts.size and every index in 0..pasts.size {

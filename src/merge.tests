@@ -43,7 +43,7 @@ test "a table of rules is merged as far as it can be, and no further" (seed: u64
 test "so is any other table" (seed: u64) {
   var rng = random.new(seed)
   size = 1 + rng.below(25)
-  duty_count = 1 + rng.below(3)
+  duty_count = 1 + rng.below(each(3, 8))
   rows: List<Row> = List.filled_by(size, _ => List.filled_by(duty_count, _ => {
     if rng.below(6) == 0 { none } else { some(State(rng.below(size))) }
   }))
@@ -52,5 +52,29 @@ test "so is any other table" (seed: u64) {
     duty_count,
     rows,
     starts: List.filled_by(size, state => state),
+  })
+}
+
+// A random table with many duties seldom has states to merge, so this one is made of copies. Just
+// one duty is ever refused, so that telling its states apart takes the other columns.
+test "and a wide table that has several copies of each state" (seed: u64) {
+  var rng = random.new(seed)
+  size = 1 + rng.below(8)
+  copies = 2 + rng.below(3)
+  duty_count = 4 + rng.below(5)
+  refused = rng.below(duty_count)
+  original: List<Row> = List.filled_by(size, _ => List.filled_by(duty_count, duty => {
+    if duty == refused and rng.chance(0.3) { return none }
+    some(State(if rng.chance(0.3) { rng.below(size) } else { 0 }))
+  }))
+
+  rows: List<Row> = List.filled_by(size * copies, state => {
+    original[state % size].map(cell => cell.map(next => State(next + size * rng.below(copies))))
+  })
+
+  expect_minimal_and_equivalent(Table {
+    duty_count,
+    rows,
+    starts: List.filled_by(rows.size, state => state),
   })
 }
