@@ -1,5 +1,5 @@
 // Turns rules into their smallest lookup table.
-import ./lookup { Table }
+import ./lookup { Table, no_table_is_smaller }
 import ./merge
 import ./product
 import ./rules { Duty, Rule }
@@ -7,7 +7,9 @@ import ./rules { Duty, Rule }
 // Each of `pasts` is the days that someone has had since they were fresh, and gets a start state.
 pub fn compile(rules: [Rule], duty_count: Size, pasts: [List<Duty>]) -> Table {
   claim result.is_exact(rules, duty_count, pasts)
-  claim result.has_distinct_futures()
+  claim result.has_distinct_futures() and result.is_smallest()
 
-  merge.minimize(product.combine(rules, duty_count, pasts))
+  lookup = merge.minimize(product.combine(rules, duty_count, pasts))
+  proof no_table_is_smaller(lookup)
+  lookup
 }

@@ -59,6 +59,29 @@ pub spec fn Table.has_distinct_futures(self) -> Bool {
   }
 }
 
+pub spec fn Table.is_reachable(self, state: State) -> Bool {
+  any start in @starts {
+    any roster: AnyRoster { @walk(start, roster.days, roster.days.size) == state }
+  }
+}
+
+pub spec fn Table.has_no_unused_state(self) -> Bool {
+  every state in 0..@rows.size { @is_reachable(state) }
+}
+
+// From each start, the two tables accept the same rosters.
+pub spec fn Table.is_equivalent_to(self, other: Table) -> Bool {
+  other.starts.size == @starts.size
+    and every index, start in @starts { @has_same_future(start, other, other.starts[index]) }
+}
+
+// No table that accepts the same rosters has fewer states.
+pub spec fn Table.is_smallest(self) -> Bool {
+  every other: Table {
+    if other.is_closed() and @is_equivalent_to(other) { @rows.size <= other.rows.size }
+  }
+}
+
 // From each start, the table accepts exactly the rosters that the rules accept after that past.
 pub spec fn Table.is_exact(self, rules: [Rule], duty_count: Int, pasts: [List<Duty>]) -> Bool {
   @starts.size == pasts.size and every index in 0..pasts.size {

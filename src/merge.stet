@@ -9,6 +9,7 @@ part proofs/merge
 pub fn minimize(full: Table) -> Table {
   proved require full.is_closed()
   claim result.has_distinct_futures()
+  claim if full.has_no_unused_state() { result.has_no_unused_state() }
   claim result.starts.size == full.starts.size
   claim every index in 0..full.starts.size {
     every roster: List<Duty> {
@@ -34,6 +35,7 @@ pub fn minimize(full: Table) -> Table {
   }
 
   proof futures_are_distinct(full, merged, merged_as, first_members)
+  proof reached_states_stay_reached(full, merged, merged_as, first_members)
   merged
 }
 

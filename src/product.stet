@@ -1,7 +1,7 @@
 // Combines the rules' counter machines into one table. Its states are the combinations of counters
 // that can really be reached, which are usually a tiny share of them all.
 import ./counter { Counter }
-import ./lookup { Row, State, Table }
+import ./lookup { AnyRoster, Row, State, Table, next_state_is_reachable }
 import ./rules { Duty, Rule, breaks, permits }
 
 part proofs/product
@@ -51,9 +51,12 @@ fn Found.row_of(edit self, rules: [Rule], duty_count: Size, state: State) -> Row
   require state < @counters.size
   claim (old @counters).is_prefix_of(@counters)
   claim is_row(rules, duty_count, @counters, state, result)
+  claim every added in (old @counters).size..@counters.size { leads_to(result, added) }
 
   var row = Row()
   for duty in 0..duty_count {
+    invariant every added in (old @counters).size..@counters.size { leads_to(row, added) }
+
     next = advance(rules, @counters[state], duty)
     row.push(if next is some(counters) { @state_of(counters) } else { none })
   }
@@ -64,11 +67,12 @@ fn Found.row_of(edit self, rules: [Rule], duty_count: Size, state: State) -> Row
 // Each of `pasts` is the days that someone has had since they were fresh. It may break the rules.
 pub fn combine(rules: [Rule], duty_count: Size, pasts: [List<Duty>]) -> Table {
   claim result.is_exact(rules, duty_count, pasts)
-  claim result.is_closed()
+  claim result.is_closed() and result.has_no_unused_state()
 
   var found = Found {}, starts = List<State>(), rows = List<Row>()
   for index, past in pasts {
     invariant starts.size == index and are_starts(rules, pasts, found.counters, starts)
+    invariant every state in 0..found.counters.size { starts.has(state) }
 
     starts.push(found.state_of(counters_after(rules, past)))
   }
@@ -76,11 +80,16 @@ pub fn combine(rules: [Rule], duty_count: Size, pasts: [List<Duty>]) -> Table {
   while rows.size < found.counters.size {
     // Finding more states never changes what the finished rows mean.
     invariant rows.size <= found.counters.size and are_rows(rules, duty_count, found.counters, rows)
+    invariant every state in 0..found.counters.size { has_way_in(starts, rows, state) }
 
     rows.push(found.row_of(rules, duty_count, rows.size))
   }
 
   combined = Table { duty_count, rows, starts }
   proof product_is_exact(rules, pasts, found.counters, combined)
+  prove every state in 0..combined.rows.size { combined.is_reachable(state) } by {
+    ways_in_reach(combined, state)
+  }
+
   combined
 }

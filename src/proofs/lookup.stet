@@ -1,4 +1,5 @@
-// What follows from two states having the same future choices.
+// Why a table is the smallest possible if its states can all be reached, and no two have the same
+// future choices.
 part of lookup
 
 // A walk can stop after `first`, and go on from there.
@@ -33,5 +34,80 @@ pub proof fn same_futures_stay_same(one: Table, a: State, other: Table, b: State
     walk_joined(other, b, days, roster.days, roster.days.size)
     whole = AnyRoster { days: days + roster.days }
     prove one.accepts(a, whole.days) == other.accepts(b, whole.days)
+  }
+}
+
+pub proof fn next_state_is_reachable(lookup: Table, state: State, duty: Duty) {
+  require lookup.is_reachable(state)
+  claim if lookup.cell(state, duty) is some(next) { lookup.is_reachable(next) }
+
+  next = lookup.cell(state, duty) else return
+  prove every start in lookup.starts {
+    every roster: AnyRoster {
+      if lookup.walk(start, roster.days, roster.days.size) == state { lookup.is_reachable(next) }
+    }
+  } by {
+    walk_joined(lookup, start, roster.days, [duty], 1)
+    longer = AnyRoster { days: roster.days + [duty] }
+    prove lookup.walk(start, longer.days, longer.days.size) == next
+  }
+}
+
+// The first of the other table's states that has the same future as this one.
+spec fn twin(one: Table, state: Int, other: Table) -> Int? {
+  if state < 0 or state >= one.rows.size { return none }
+  range_list(0, other.rows.size)
+    .find_where(candidate => one.has_same_future(state, other, candidate))
+}
+
+proof fn walk_stays_inside(lookup: Table, start: State, roster: [Duty], count: Int) {
+  require lookup.is_closed() and start < lookup.rows.size
+  claim if lookup.walk(start, roster, count) is some(state) { state < lookup.rows.size }
+}
+
+proof fn reachable_state_has_twin(one: Table, state: State, other: Table) {
+  require state < one.rows.size
+    and one.is_reachable(state)
+    and other.is_closed()
+    and one.is_equivalent_to(other)
+  claim twin(one, state, other) is not none
+
+  prove every index in 0..one.starts.size {
+    every roster: AnyRoster {
+      if one.walk(one.starts[index], roster.days, roster.days.size) == state {
+        twin(one, state, other) is not none
+      }
+    }
+  } by {
+    same_futures_stay_same(one, one.starts[index], other, other.starts[index], roster.days)
+    walk_stays_inside(other, other.starts[index], roster.days, roster.days.size)
+    if other.walk(other.starts[index], roster.days, roster.days.size) is some(found) {
+      prove one.has_same_future(state, other, range_list(0, other.rows.size)[found])
+    }
+  }
+}
+
+// Any equivalent table needs a twin for each state, and no two states can share a twin.
+pub proof fn no_table_is_smaller(one: Table) {
+  require one.has_distinct_futures() and one.has_no_unused_state()
+  claim one.is_smallest()
+
+  prove every other: Table {
+    if other.is_closed() and one.is_equivalent_to(other) { one.rows.size <= other.rows.size }
+  } by {
+    prove every state in 0..one.rows.size {
+      twin(one, state, other) is some(found)
+        and 0 <= found < other.rows.size
+        and one.has_same_future(state, other, found)
+    } by {
+      reachable_state_has_twin(one, state, other)
+    }
+
+    pigeonhole_in_range(
+      range_list(0, one.rows.size),
+      state => twin(one, state, other) else 0,
+      0,
+      other.rows.size,
+    )
   }
 }

@@ -70,3 +70,29 @@ proof fn futures_are_distinct(full: Table, merged: Table, merged_as: [State], me
     prove full.has_same_future(members[a], full, members[b])
   }
 }
+
+proof fn reached_states_stay_reached(
+  full: Table,
+  merged: Table,
+  merged_as: [State],
+  members: [State],
+) {
+  require full.is_closed() and mirrors(full, merged, merged_as)
+  require every start in full.starts { merged.starts.has(merged_as[start]) }
+  require members.size == merged.rows.size and are_members(merged_as, members)
+  claim if full.has_no_unused_state() { merged.has_no_unused_state() }
+
+  prove every state in 0..merged.rows.size {
+    if full.is_reachable(members[state]) { merged.is_reachable(state) }
+  } by {
+    prove every start in full.starts {
+      every roster: AnyRoster {
+        if full.walk(start, roster.days, roster.days.size) == members[state] {
+          merged.is_reachable(state)
+        }
+      }
+    } by {
+      walks_agree(full, merged, merged_as, start, roster.days, roster.days.size)
+    }
+  }
+}

@@ -112,3 +112,30 @@ proof fn product_is_exact(rules: [Rule], pasts: [List<Duty>], found: [Counters],
     walk_replays(rules, found, combined, combined.starts[index], pasts[index], roster, roster.size)
   }
 }
+
+spec fn leads_to(row: [State?], state: Int) -> Bool {
+  any duty in 0..row.size { row[duty] is some(next) and next == state }
+}
+
+// The state is a start, or an earlier state leads to it.
+spec fn has_way_in(starts: [State], rows: [Row], state: State) -> Bool {
+  starts.has(state) or any earlier in 0..min(state, rows.size) { leads_to(rows[earlier], state) }
+}
+
+proof fn ways_in_reach(combined: Table, state: State) {
+  require every other in 0..combined.rows.size { has_way_in(combined.starts, combined.rows, other) }
+  require state < combined.rows.size
+  claim combined.is_reachable(state)
+  decreases state
+
+  no_days = AnyRoster { days: [] }
+  prove combined.walk(state, no_days.days, no_days.days.size) == state
+  prove every earlier in 0..state {
+    every duty in 0..combined.rows[earlier].size {
+      if combined.cell(earlier, duty) == state { combined.is_reachable(state) }
+    }
+  } by {
+    ways_in_reach(combined, earlier)
+    next_state_is_reachable(combined, earlier, duty)
+  }
+}
