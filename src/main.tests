@@ -365,3 +365,38 @@ test "a line without fresh is refused, or its report is right whatever came earl
     }
   })
 }
+
+// Puts a word that means nothing on a line of its own, or among a line's words. Returns that line's
+// number.
+fn add_stray_word(edit rng: random.Rng, edit lines: List<Text>) -> Int {
+  index = rng.below(lines.size + 1)
+  if index == lines.size or rng.chance(0.2) { lines.insert(index, "") }
+  var words: List<Text> = lines[index].cut('#').0.words().map(word => "{word}")
+  first = if lines[index].has(':') { 1 } else { 0 }  // Any word can be part of a member's name.
+  words.insert(first + rng.below(words.size + 1 - first), "oops!")
+  lines[index] = words.join(" ")
+  index + 1
+}
+
+test "a stray word anywhere in either file is refused, and nothing is printed" (seed: u64)
+    with scenarios {
+  var rng = random.new(seed)
+  file = RulesFile.draw(edit rng)
+  var rule_lines = copy file.lines
+  var roster_lines = ["Ann", "Bo"].map(name => {
+    member = DrawnMember.draw(edit rng, file)
+    "{name}: fresh, {member.spell(edit rng, file)}"
+  })
+
+  place = if rng.chance(0.5) {
+    "rules:{add_stray_word(edit rng, edit rule_lines)}"
+  } else {
+    "roster:{add_stray_word(edit rng, edit roster_lines)}"
+  }
+
+  with_rules(rule_lines.join("\n"), () => {
+    outcome = options(roster_lines.join("\n"))
+    expect outcome.exit_code == 2 and outcome.stdout == ""
+    expect outcome.stderr.starts_with("crew-rules: {place}: expected ")
+  })
+}

@@ -14,6 +14,7 @@ pub data Member {
 }
 
 pub fn parse(book: Rulebook, text: Str) -> List<Member> {
+  claim if succeeds { result.size == words.lines(text).size }  // No line is skipped.
   claim if succeeds {
     every member in result {
       every rule in book.rules { member.past.is_enough_for(rule) }

@@ -56,6 +56,8 @@ test complaint {
   "offshore means day"                     => `3: "offshore" is already defined`
   "fresh means rest"                       => `3: "fresh" is a word of the rules, so it can't be a name`
   "2nd means rest"                         => `3: expected a name, which begins with a letter, but found "2nd"`
+  "duties leave"                           => `3: expected "at most", "at least", "after", "between" or "NAME means", but found "duties"`
+  "ashore means travel rest"               => `3: expected the end of the line, but found "rest"`
   "never night"                            => `3: expected "at most", "at least", "after", "between" or "NAME means", but found "never"`
 }
 
