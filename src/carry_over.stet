@@ -127,8 +127,6 @@ pub proof fn follow_up_needs_its_debt(follow_up: FollowUp, past: Past, roster: [
           and days_had(follow_up.owed, roster, end, day) < follow_up.days
       })
 
-  counter.replay_counts_run(:follow_up(follow_up), past.days, past.days.size)
-  counter.replay_counts_debt(follow_up, past.days, past.days.size)
   earlier_runs_leave_the_counted_debt(follow_up, past.days, roster, day)
   prove every end in past.days.size..past.days.size + day + 1 {
     days_had(follow_up.owed, past.days + roster, end, past.days.size + day)
@@ -139,7 +137,6 @@ pub proof fn follow_up_needs_its_debt(follow_up: FollowUp, past: Past, roster: [
       and not follow_up.run.duties.has(roster[day])
       and roster.find_where(duty => not follow_up.run.duties.has(duty)) is some(end) {
     prove end <= day and ends_run(follow_up.run, past.days + roster, past.days.size + end)
-    prove days_had(follow_up.owed, roster, end, day) <= days_had(follow_up.owed, roster, 0, day)
   }
 }
 

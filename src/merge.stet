@@ -52,7 +52,6 @@ fn number_groups(groups: [Size]) -> (List<State>, List<State>) {
   var numbers = Map<Size, State>(), merged_as = List<State>(), first_members = List<State>()
   for state, group in groups {
     invariant merged_as.size == state and first_members.size == numbers.size
-    invariant are_members(merged_as, first_members)
     invariant every done in 0..state { numbers.get(groups[done]) == merged_as[done] }
 
     if not numbers.has(group) { first_members.push(state) }

@@ -73,8 +73,6 @@ fn spans_of(slots: [Duties], offers: [Duties]) -> List<Span> {
 
   var spans = List<Span>()
   for day, slot in slots {
-    invariant covers(spans, day)
-
     if spans.last() is some(span) and span.written == slot and span.offered == offers[day] {
       spans[spans.size - 1].last = day
     } else {

@@ -52,9 +52,6 @@ fn Partition.split_marked(edit self) {
   claim @splits_only_by_marks(old self)
 
   while @touched.pop() is some(index) {
-    invariant @is_valid(old @members.size)
-    invariant @splits_only_by_marks(old self)
-
     Group { start, end, marked } = @groups[index]
     middle = start + marked
     front = Group { start, end: middle }
@@ -89,7 +86,6 @@ fn Arrivals.new(lookup: Table, duty: Duty) -> Arrivals {
 
   var ends = List<Size>.filled(lookup.rows.size + 1, 0)
   for source, row in lookup.rows {
-    invariant ends.size == lookup.rows.size + 1
     invariant every target in 0..ends.size {
       ends[target] == arrival_count(lookup, duty, target, source)
     }
@@ -98,7 +94,6 @@ fn Arrivals.new(lookup: Table, duty: Duty) -> Arrivals {
   }
 
   for state in 1..ends.size {
-    invariant ends.size == lookup.rows.size + 1
     invariant every target in 0..state { ends[target] == block_start(lookup, duty, target + 1) }
     invariant every target in state..ends.size {
       ends[target] == arrival_count(lookup, duty, target, lookup.rows.size)
@@ -137,9 +132,7 @@ fn Partition.split_by(edit self, lookup: Table, duty: Duty, arrivals: Arrivals, 
     }
 
     sources = arrivals.at(target)
-    prove are_sources(lookup, duty, target, sources)
     for at, source in sources {
-      invariant @is_valid(lookup.rows.size) and @group_of == old @group_of
       invariant every state: State {
         @is_marked(state)
           == (leads_into(lookup, duty, state, targets[..index]) or sources[..at].has(state))
@@ -177,11 +170,7 @@ pub fn groups(lookup: Table) -> List<Size> {
     group = partition.groups[done]
     targets = copy partition.members[group.start..group.end]
     proof group_is_whole(lookup, partition, done)
-    for duty, arrivals in columns {
-      invariant partition.is_sound(lookup)
-
-      partition.split_by(lookup, duty, arrivals, targets)
-    }
+    for duty, arrivals in columns { partition.split_by(lookup, duty, arrivals, targets) }
 
     done += 1
   }

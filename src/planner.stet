@@ -63,11 +63,6 @@ pub fn plan(rules: [Rule], duty_count: Size, crew: [Member]) -> Plan {
       and every done in 0..index { is_right(rules, duty_count, crew[done], outcomes[done]) }
 
     prove every roster: List<Duty> {
-      lookup.accepts(lookup.starts[index + 1], roster)
-        == permits(rules, duty_count, member.past.days, roster)
-    }
-
-    prove every roster: List<Duty> {
       completion.solves(lookup, lookup.starts[index + 1], member.slots, roster)
         == completes(rules, duty_count, member, roster)
     }
@@ -96,14 +91,11 @@ pub fn rules_to_blame(
 
   var blamed = copy written
   for index in reverse 0..written.size {
-    invariant index <= blamed.size and every rule in blamed { written.has(rule) }
-    invariant can_fill(parts_of(blamed), duty_count, member, day + 1)
-      == can_fill(parts_of(written), duty_count, member, day + 1)
+    // The rules that have been kept so far stay needed, whichever others are dropped.
     invariant are_needed(blamed, index, duty_count, member, day + 1)
 
     var others = copy blamed
     others.remove(index)
-    prove others == blamed.without(index)
     if is_stuck(others, duty_count, member, day + 1) {
       proof others_stay_needed(blamed, index, duty_count, member, day + 1)
       proof fewer_rules_allow_more(written, others, duty_count, member, day + 1)
@@ -119,10 +111,5 @@ fn is_stuck(written: [WrittenRule], duty_count: Size, member: Member, days: Size
   claim result == not can_fill(parts_of(written), duty_count, member, days)
 
   lookup = compiler.compile(written.flat_map(rule => rule.parts), duty_count, [member.past.days])
-  prove every roster: List<Duty> {
-    lookup.accepts(lookup.starts[0], roster)
-      == permits(parts_of(written), duty_count, member.past.days, roster)
-  }
-
   completion.complete(lookup, lookup.starts[0], member.slots[..days]) is :stuck(_)
 }

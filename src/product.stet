@@ -72,7 +72,6 @@ pub fn combine(rules: [Rule], duty_count: Size, pasts: [List<Duty>]) -> Table {
   var found = Found {}, starts = List<State>(), rows = List<Row>()
   for index, past in pasts {
     invariant starts.size == index and are_starts(rules, pasts, found.counters, starts)
-    invariant every state in 0..found.counters.size { starts.has(state) }
 
     starts.push(found.state_of(counters_after(rules, past)))
   }

@@ -110,9 +110,7 @@ proof fn next_source_fits(
 
   counts_rise(lookup, duty, target, source + 1, lookup.rows.size)
   place = ends[target] - 1
-  prove block_start(lookup, duty, target) <= place < block_start(lookup, duty, target + 1)
   filled = sources.with_item_at(place, source)
-  prove is_block(lookup, duty, filled, source + 1, target, place)
   prove every other in 0..lookup.rows.size {
     if other != target {
       is_block(lookup, duty, filled, source + 1, other, ends[other])
@@ -121,22 +119,10 @@ proof fn next_source_fits(
     counts_rise(lookup, duty, other, source, lookup.rows.size)
     blocks_rise(lookup, duty, other + 1, target)
     blocks_rise(lookup, duty, target + 1, other)
-    prove is_block(lookup, duty, sources, source, other, ends[other])
-    prove place < ends[other] or place >= block_start(lookup, duty, other + 1)
   }
 }
 
 proof fn filled_blocks_reverse(lookup: Table, duty: Duty, arrivals: Arrivals) {
   require is_filled(lookup, duty, arrivals.ends, arrivals.sources, lookup.rows.size)
   claim arrivals.reverses(lookup, duty)
-
-  ends = arrivals.ends
-  prove every target in 0..ends.size { ends[target] == block_start(lookup, duty, target) }
-  prove every target in 0..lookup.rows.size {
-    ends[target] <= ends[target + 1] <= arrivals.sources.size
-      and are_sources(lookup, duty, target, arrivals.sources[ends[target]..ends[target + 1]])
-  } by {
-    prove is_block(lookup, duty, arrivals.sources, lookup.rows.size, target, ends[target])
-    prove ends[target + 1] == block_start(lookup, duty, target + 1)
-  }
 }

@@ -97,9 +97,4 @@ proof fn earlier_runs_leave_the_counted_debt(
     }
 
   counter.replay_counts_debt(follow_up, past, past.size)
-  prove every end in 0..past.size {
-    ends_run(follow_up.run, past + roster, end) == ends_run(follow_up.run, past, end)
-      and days_had(follow_up.owed, past + roster, end, past.size + day)
-        == days_had(follow_up.owed, past, end, past.size) + days_had(follow_up.owed, roster, 0, day)
-  }
 }

@@ -23,17 +23,12 @@ pub proof fn same_futures_stay_same(one: Table, a: State, other: Table, b: State
     other.walk(b, days, days.size) is none
   }
 
-  first = AnyRoster { days }
-  prove one.accepts(a, first.days) == other.accepts(b, first.days)
   next_a = one.walk(a, days, days.size) else return
   next_b = other.walk(b, days, days.size) else return
   prove every roster: AnyRoster {
     one.accepts(next_a, roster.days) == other.accepts(next_b, roster.days)
   } by {
     walk_joined(one, a, days, roster.days, roster.days.size)
-    walk_joined(other, b, days, roster.days, roster.days.size)
-    whole = AnyRoster { days: days + roster.days }
-    prove one.accepts(a, whole.days) == other.accepts(b, whole.days)
   }
 }
 
@@ -48,8 +43,6 @@ pub proof fn next_state_is_reachable(lookup: Table, state: State, duty: Duty) {
     }
   } by {
     walk_joined(lookup, start, roster.days, [duty], 1)
-    longer = AnyRoster { days: roster.days + [duty] }
-    prove lookup.walk(start, longer.days, longer.days.size) == next
   }
 }
 
@@ -58,11 +51,6 @@ spec fn twin(one: Table, state: Int, other: Table) -> Int? {
   if state < 0 or state >= one.rows.size { return none }
   range_list(0, other.rows.size)
     .find_where(candidate => one.has_same_future(state, other, candidate))
-}
-
-proof fn walk_stays_inside(lookup: Table, start: State, roster: [Duty], count: Int) {
-  require lookup.is_closed() and start < lookup.rows.size
-  claim if lookup.walk(start, roster, count) is some(state) { state < lookup.rows.size }
 }
 
 proof fn reachable_state_has_twin(one: Table, state: State, other: Table) {
@@ -80,7 +68,6 @@ proof fn reachable_state_has_twin(one: Table, state: State, other: Table) {
     }
   } by {
     same_futures_stay_same(one, one.starts[index], other, other.starts[index], roster.days)
-    walk_stays_inside(other, other.starts[index], roster.days, roster.days.size)
     if other.walk(other.starts[index], roster.days, roster.days.size) is some(found) {
       prove one.has_same_future(state, other, range_list(0, other.rows.size)[found])
     }

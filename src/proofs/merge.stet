@@ -67,7 +67,6 @@ proof fn futures_are_distinct(full: Table, merged: Table, merged_as: [State], me
   } by {
     merging_keeps_future(full, merged, merged_as, members[a])
     merging_keeps_future(full, merged, merged_as, members[b])
-    prove full.has_same_future(members[a], full, members[b])
   }
 }
 

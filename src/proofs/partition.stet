@@ -66,12 +66,6 @@ proof fn group_is_whole(lookup: Table, partition: Partition, index: Int) {
     lookup,
     partition.members[partition.groups[index].start..partition.groups[index].end],
   )
-
-  group = partition.groups[index]
-  states = partition.members[group.start..group.end]
-  prove every state in 0..lookup.rows.size {
-    states.has(state) == (partition.group_of[state] == index)
-  }
 }
 
 proof fn same_futures_lead_together(lookup: Table, duty: Duty, targets: [State]) {

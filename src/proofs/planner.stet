@@ -15,10 +15,6 @@ spec fn are_needed(
   }
 }
 
-proof fn parts_come_from_lines(written: [WrittenRule], part: Rule) {
-  claim parts_of(written).has(part) == any rule in written { rule.parts.has(part) }
-}
-
 proof fn fewer_rules_allow_more(
   more: [WrittenRule],
   fewer: [WrittenRule],
@@ -31,10 +27,7 @@ proof fn fewer_rules_allow_more(
     can_fill(parts_of(fewer), duty_count, member, days)
   }
 
-  prove every part in parts_of(fewer) { parts_of(more).has(part) } by {
-    parts_come_from_lines(fewer, part)
-    parts_come_from_lines(more, part)
-  }
+  prove every part in parts_of(fewer) { parts_of(more).has(part) }
 }
 
 proof fn others_stay_needed(
@@ -51,7 +44,6 @@ proof fn others_stay_needed(
   prove every index in dropped..others.size {
     can_fill(parts_of(others.without(index)), duty_count, member, days)
   } by {
-    prove others.without(index) == written.without(index + 1).without(dropped)
     fewer_rules_allow_more(
       written.without(index + 1),
       others.without(index),
