@@ -12,6 +12,8 @@ SPEC.md leaves these open. Each has the answer that the program uses today.
   reported and the roster is still planned. A breach cancels no debt.
 - **Do debts add up?** No. If a second run ends while days are owed under the same rule, the count
   starts again at the full number. One day of rest counts toward every rule that's owed rest.
+- **What if a duty is on both sides of a `between`,** as in `between offshore and night`? Nothing is
+  owed until a run of one side ends. So day to night needs no travel, but night to day does.
 
 ## Rules that must always hold
 1. The table accepts exactly the rosters that my written rules accept.
@@ -30,6 +32,10 @@ SPEC.md leaves these open. Each has the answer that the program uses today.
 - A crew member can have only one line, whatever the case of the name.
 - A mistake in either file stops the run before anything is printed. A roster that can't be
   completed doesn't stop the others from being planned.
+- A `between` line is one rule. It's blamed whole, and shows the larger debt of its two directions.
+- During a run that will start a rule's count again, what's left of an older debt is shown only if
+  it holds back one of that run's own duties.
+- The warning only covers a dead end that can be reached from a fresh start without a breach.
 - Only the latest earlier breach of each rule is reported, and it doesn't change the exit code.
 - If separate sets of rules each make a roster impossible, only one set is named. Later lines are
   left out first.

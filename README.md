@@ -63,28 +63,44 @@ With examples/trinidad.rules, `options` prints:
 Each offer holds by itself, and taking one can rule out another, so write your choice in and run it
 again. If a roster can't be completed, you get the first day that fails and the rules that cause it.
 
+The days owed for one line don't add up. If it has some owed at the start and some when this run
+ends, the count starts again when the run ends.
+
 The days before the `|` have to go back far enough to show what's owed, or the line is refused. Or
 begin them with `fresh`, which is your word that at that point nothing was owed and no run, even of
 rest, was under way. So a new hire who has to travel out is `fresh, 2 rest`, and not just `fresh`.
 
 ## What's proved
-These hold for any rules and any roster, once the files have been read. What a rule means is defined
-in src/rules.stet, by the days themselves and without counters.
+These hold for any rules and any roster, from when the files have been read until the answer is put
+into words. They don't say that a run finishes. What a rule means is defined in src/rules.stet, by
+the days themselves and without counters.
 
 - **The table accepts exactly the rosters that the rules accept.** That's proved outright for the
   counters and their combination. The merging is checked on every run, by a proved check that stops
   the program if it ever joined states with different choices.
-- **A duty is offered for a day if, and only if, the whole roster can be completed with it.** A
-  roster is called impossible only if it is.
+- **The table is the smallest possible.** No two of its states have the same future choices, and no
+  table with fewer states accepts the same rosters. That merging never keeps such states apart is
+  proved outright, and the rest relies on the check above.
+- **A duty is offered for a day if, and only if, the whole roster can be completed with it.** When
+  days are joined into lines, each is in just one, with what was written and offered for that day.
+- **A roster is called impossible only if it is,** and the day that's named is the first that fails.
+  The lines that are blamed are enough to make that day fail, and none of them could be left out.
+  A different set of lines might be shorter.
 - **Rest owed at the start is never forgotten.** Each roster is judged together with the days before
   it, even if those broke a rule. Unless a line says `fresh`, it's only accepted if no earlier days
-  could change the answer.
+  could change which rosters are allowed.
+- **The days owed are those that the rules demand.** An `at least` rule lets a run end once it has
+  had them, and no sooner. A follow-up holds its duties back until they've been had, and after that
+  only for a run that ends within the roster. Its full days are owed "when this run ends" just if a
+  long enough run is under way. A `between` line gets the larger debt of its two directions.
 
-These are only tested:
-- That the table is the smallest possible, against a slow method, on random rules and random tables.
-- Reading the two files, and printing the table and the offers.
-- The explanations: the days owed, earlier breaches, dead ends, and the day and the rules that are
-  blamed for an impossible roster.
+These are only tested, mostly by running both commands on random files with three to six duties, and
+comparing what they print with a slow, plain reading of the rules:
+- Reading the two files, which includes turning a `between` line into its two directions, and
+  refusing a line that isn't understood.
+- Passing what was read to the proved code, the wording and layout of its answers, and exit codes.
+- Earlier breaches, dead ends, and the table's "first reached by" column.
+- That the check on merging never does stop the program.
 
 ## Size
 There's no limit but memory. The example's table has 72 states, and planning a year with it for 1,000
