@@ -100,7 +100,8 @@ comparing what they print with a slow, plain reading of the rules:
   refusing a line that isn't understood.
 - Passing what was read to the proved code, the wording and layout of its answers, and exit codes.
 - Earlier breaches, dead ends, and the table's "first reached by" column.
-- That the check on merging never does stop the program.
+- That a past which goes back far enough is accepted, and that the check on merging never does stop
+  the program.
 
 ## Size
 There's no limit but memory. The example's table has 72 states, and planning a year with it for 1,000
