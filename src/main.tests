@@ -241,6 +241,19 @@ test "a mistake in a roster stops the whole run" with scenarios {
   })
 }
 
+test "a comment ends at a soft line break, such as a word processor's" with scenarios {
+  expected = """
+    Ann
+      This roster can't be completed: day 2 can't be day, because of
+        line 2 (after night take 2 rest)
+
+    """
+  with_rules("duties day night rest\n# Nights\u{2028}after night take 2 rest", () => {
+    expect options(each("", "# March\u{b}") + "Ann: fresh | night, day")
+      == CommandResult { exit_code: 1, stdout: expected }
+  })
+}
+
 test "a name can't send commands to the terminal" with scenarios {
   with_rules(small_rules, () => {
     expect options("A\u{1b}[2Jnn: fresh |").stdout == "A\u{fffd}[2Jnn\n  No days to plan.\n"
