@@ -28,6 +28,8 @@ SPEC.md leaves these open. Each has the answer that the program uses today.
   end after that day, and the warning about the dead end is the only sign.
 - A name begins with a letter, goes on with letters, digits, - or _, and is printed in lower case.
   It can't be `fresh`, or a word that shapes a rule, such as `after` or `or`.
+- A word processor's soft line break or page break ends a line, and so a comment. Messages number
+  lines as a text editor does, without counting those.
 - A rule that holds back the very duty that it demands is refused.
 - A crew member can have only one line, whatever the case of the name.
 - A mistake in either file stops the run before anything is printed. A roster that can't be

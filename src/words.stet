@@ -7,17 +7,18 @@ pub data Mistake { line: Int?, message: Text }
 
 pub data Line { number: Int, text: Text }
 
-// Returns the lines that say something, without their comments.
+// Word processors start a new line at these, though text editors don't give it a new number.
+fn is_soft_break(c: Char) -> Bool { c is '\u{b}' | '\u{c}' | '\u{85}' | '\u{2028}' | '\u{2029}' }
+
+// Returns the lines that say something, without their comments. Every kind of line break has to end
+// a line, or a comment could swallow the rules that follow it.
 pub fn lines(text: Str) -> List<Line> {
   var found = List<Line>()
-
-  // A bare CR has to end a line too, or a comment could swallow the rules that follow it.
-  for index, line in text.trim_prefix("\u{feff}")
-      .replace("\r\n", "\n")
-      .replace("\r", "\n")
-      .lines() {
-    content = unicode.trim(line.cut('#').0)
-    if not content.is_empty() { found.push(Line { number: index + 1, text: content }) }
+  for index, numbered in text.replace("\r\n", "\n").replace("\r", "\n").lines() {
+    for line in unicode.split_where(numbered, is_soft_break) {
+      content = unicode.trim(line.cut('#').0)
+      if not content.is_empty() { found.push(Line { number: index + 1, text: content }) }
+    }
   }
 
   found
