@@ -41,3 +41,8 @@ test "a past that could hide owed rest is refused" {
       + `List earlier days, or begin with "fresh" if nothing was owed or under way before them`
   expect complaint(each("Ann: 2 rest | ?", "Ann: fresh, rest | ?")) == "accepted"
 }
+
+test "an extra space doesn't give someone a second line" {
+  expect complaint("Ann Lee: fresh | night\nAnn  Lee: fresh | day")
+    == "2: Ann  Lee already has a line"
+}
