@@ -1,3 +1,5 @@
+import random
+
 fn crew_of(text: Str) -> List<Member> {
   parse(
     rulebook.parse("duties day night rest\nwork means day or night\nafter night take 2 rest"),
@@ -45,4 +47,29 @@ test "a past that could hide owed rest is refused" {
 test "an extra space doesn't give someone a second line" {
   expect complaint("Ann Lee: fresh | night\nAnn  Lee: fresh | day")
     == "2: Ann  Lee already has a line"
+}
+
+// Returns one of the ways that a name could be typed or pasted.
+fn typed(edit rng: random.Rng, name: [Text]) -> Text {
+  gaps: List<Text> = [" ", "  ", "\t", "\u{a0}", ",", ", "]
+  unseen: List<Text> = ["", "", "\u{feff}", "\u{200b}", "\u{200e}", "\u{ad}"]
+  name
+    .map(word => {
+      cased: Text = if rng.chance(0.5) { unicode.upper(word) } else { word }
+      unseen[rng.below(unseen.size)] + if rng.chance(0.5) { unicode.nfd(cased) } else { cased }
+    })
+    .join(gaps[rng.below(gaps.size)])
+}
+
+test "a second line is refused just if its name has the same words" (seed: u64) {
+  var rng = random.new(seed)
+  names: List<List<Text>> = [["José", "Lee"], ["Jose", "Lee"], ["Lee", "José"], ["Josélee"]]
+  first = names[each(0..4)]
+  second = names[each(0..4)]
+  answer = complaint("{typed(edit rng, first)}: fresh |\n{typed(edit rng, second)}: fresh |")
+  if first == second {
+    expect answer.starts_with("2: ") and answer.ends_with(" already has a line")
+  } else {
+    expect answer == "accepted"
+  }
 }
