@@ -31,7 +31,7 @@ SPEC.md leaves these open. Each has the answer that the program uses today.
 - A word processor's soft line break or page break ends a line, and so a comment. Messages number
   lines as a text editor does, without counting those.
 - A rule that holds back the very duty that it demands is refused.
-- A crew member can have only one line, whatever the case of the name.
+- A crew member can have only one line, whatever the name's case, spacing, commas or invisible marks.
 - A mistake in either file stops the run before anything is printed. A roster that can't be
   completed doesn't stop the others from being planned.
 - A `between` line is one rule. It's blamed whole, and shows the larger debt of its two directions.

@@ -26,7 +26,7 @@ pub fn parse(book: Rulebook, text: Str) -> List<Member> {
     member = read_member(book, line)
 
     // A second line would start from its own past, and could drop what the first one leaves owed.
-    if not names.add(unicode.name_key(member.name)) {
+    if not names.add(name_key(member.name)) {
       fail Mistake { line: line.number, message: "{member.name} already has a line" }
     }
 
@@ -38,6 +38,12 @@ pub fn parse(book: Rulebook, text: Str) -> List<Member> {
   }
 
   crew
+}
+
+// Two names are the same if they have the same words, whatever their case.
+fn name_key(name: Str) -> Text {
+  visible = unicode.split_where(name, unicode.is_default_ignorable).join("")
+  unicode.name_key(unicode.words(visible.replace(",", " ")).join(" "))
 }
 
 fn read_member(book: Rulebook, line: Line) -> Member {
