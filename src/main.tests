@@ -146,6 +146,20 @@ test "someone who was kept offshore too long still gets their rest" with scenari
   })
 }
 
+test "a past that shows all that's owed is accepted without fresh" with scenarios {
+  expected = """
+    Ann
+      Owed when this run ends: 2 days for line 2 (after night take 2 rest before day)
+      days  written  may take
+      1-2   ?        night or rest
+      3     ?        day or night or rest
+
+    """
+  with_rules("duties day night rest\nafter night take 2 rest before day", () => {
+    expect options("Ann: 7 day, 7 night | 3 ?") == CommandResult { stdout: expected }
+  })
+}
+
 test "a between line has one breach and one debt, though it goes both ways" with scenarios {
   expected = """
     Ann
