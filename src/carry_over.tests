@@ -96,6 +96,29 @@ test "no earlier days change what may follow a past that settles a rule" (seed: 
   }
 }
 
+// Returns every list of so many days, from the model's duties and one that no rule names.
+fn any_days(size: Size) -> List<List<Duty>> {
+  var lists: List<List<Duty>> = [[]]
+  for _ in 0..size {
+    lists = lists.flat_map(days => List.filled_by(model.duty_count + 1, duty => days + [duty]))
+  }
+
+  lists
+}
+
+test "a past is only refused if some earlier days would change what may follow it" (seed: u64) {
+  var rng = random.new(seed)
+  rule = model.random_rule(edit rng)
+  days = model.random_days(edit rng, 6)
+  rosters = any_days(2)
+  for size in 0..=days.size {
+    past = listed(days[..size])
+    expect past.settles(rule) or any_days(4).any(earlier => rosters.any(roster => {
+      model.accepts([rule], earlier + past.days, roster) != model.accepts([rule], past.days, roster)
+    }))
+  }
+}
+
 test "a breach that's reported happened, whatever came earlier" (seed: u64) {
   var rng = random.new(seed)
   rule = model.random_rule(edit rng)
