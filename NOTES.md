@@ -32,6 +32,8 @@ SPEC.md leaves these open. Each has the answer that the program uses today.
   lines as a text editor does, without counting those.
 - A rule that holds back the very duty that it demands is refused.
 - A crew member can have only one line, whatever the name's case, spacing, commas or invisible marks.
+- Whether the days before the `|` go back far enough is asked of each rule by itself, supposing that
+  anything may have come before them, even a breach or a duty that isn't listed.
 - A mistake in either file stops the run before anything is printed. A roster that can't be
   completed doesn't stop the others from being planned.
 - A `between` line is one rule. It's blamed whole, and shows the larger debt of its two directions.

@@ -15,6 +15,11 @@ fn Past.highest_start(self, rule: Rule) -> Counter {
   Counter { run: rule.run().days, owed }
 }
 
+// Returns what the listed days carry into the roster, by default after a fresh start.
+fn Past.carried(self, rule: Rule, start: Counter = Counter {}) -> Counter {
+  counter.simplified(rule, counter.after(rule, @days, start))
+}
+
 // Whatever came before the listed days, the rule judges each day of any roster in the same way.
 pub spec fn Past.is_enough_for(self, rule: Rule) -> Bool {
   @is_from_fresh or every earlier: List<Duty> {
@@ -33,7 +38,7 @@ pub fn Past.settles(self, rule: Rule) -> Bool {
   claim if result { @is_enough_for(rule) }
 
   highest = @highest_start(rule)
-  if counter.after(rule, @days) != counter.after(rule, @days, highest) { return false }
+  if @carried(rule) != @carried(rule, highest) { return false }
   proof meeting_is_enough(self, rule, highest)
   true
 }
@@ -72,14 +77,13 @@ pub fn Past.debt(self, rule: Rule) -> Debt {
   }
 
   proof counter.replay_counts_run(rule, @days, @days.size)
-  Counter { run, owed } = counter.after(rule, @days)
+  Counter { run, owed } = @carried(rule)
   match rule {
     :at_most(_) => Debt {}
     :at_least(least) => Debt { now: if run == 0 { 0 } else { least.days - run } }
-    :follow_up(follow_up) if run >= follow_up.run.days => {
-      // What's left from an earlier run only matters if it limits how this one can go on.
-      is_held_back = follow_up.run.duties.any(duty => follow_up.held_back.has(duty))
-      Debt { now: if is_held_back { owed } else { 0 }, when_run_ends: follow_up.days }
+    :follow_up(follow_up) if run >= follow_up.run.days => Debt {
+      now: owed,
+      when_run_ends: follow_up.days,
     }
     :follow_up(_) => Debt { now: owed }
   }

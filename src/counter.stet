@@ -45,6 +45,19 @@ pub fn after(rule: Rule, days: [Duty], start: Counter = Counter {}) -> Counter {
   counter
 }
 
+// Clears the part of a counter that makes no difference to any later day.
+pub fn simplified(rule: Rule, counter: Counter) -> Counter {
+  match rule {
+    :at_least(Run { days: 1, .. }) => Counter {}
+    :follow_up(follow_up) if counter.run >= follow_up.run.days => {
+      // What's left from an earlier run only matters if it limits how this one can go on.
+      is_held_back = follow_up.run.duties.any(duty => follow_up.held_back.has(duty))
+      if is_held_back { counter } else { Counter { run: counter.run } }
+    }
+    else => counter
+  }
+}
+
 // The counter after the first `count` of these days.
 pub spec fn replay(rule: Rule, start: Counter, days: [Duty], count: Int) -> Counter {
   if 0 < count <= days.size {

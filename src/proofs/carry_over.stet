@@ -39,6 +39,11 @@ proof fn replay_keeps_order(
   }
 }
 
+spec fn starts_meet(rule: Rule, highest: Counter, days: [Duty]) -> Bool {
+  counter.simplified(rule, counter.replay(rule, Counter {}, days, days.size))
+    == counter.simplified(rule, counter.replay(rule, highest, days, days.size))
+}
+
 proof fn earlier_days_are_forgotten(
   rule: Rule,
   highest: Counter,
@@ -48,8 +53,7 @@ proof fn earlier_days_are_forgotten(
   day: Int,
 ) {
   require is_highest(rule, highest) and 0 <= day < roster.size
-  require counter.replay(rule, Counter {}, days, days.size)
-    == counter.replay(rule, highest, days, days.size)
+  require starts_meet(rule, highest, days)
   claim breaks(rule, earlier + days + roster, earlier.size + days.size + day)
     == breaks(rule, days + roster, days.size + day)
 
@@ -59,13 +63,20 @@ proof fn earlier_days_are_forgotten(
   counter.replay_joined(rule, Counter {}, earlier, days, days.size)
   counter.replay_joined(rule, Counter {}, earlier + days, roster, day)
   counter.replay_joined(rule, Counter {}, days, roster, day)
+  counter.alike_counters_stay_alike(
+    rule,
+    counter.replay(rule, Counter {}, days, days.size),
+    counter.replay(rule, start, days, days.size),
+    roster,
+    day,
+  )
+  counter.matches_rule(rule, days + roster, days.size + day)
   counter.matches_rule(rule, earlier + days + roster, earlier.size + days.size + day)
 }
 
 proof fn meeting_is_enough(past: Past, rule: Rule, highest: Counter) {
   require past.is_from_fresh or is_highest(rule, highest)
-  require counter.replay(rule, Counter {}, past.days, past.days.size)
-    == counter.replay(rule, highest, past.days, past.days.size)
+  require starts_meet(rule, highest, past.days)
   claim past.is_enough_for(rule)
 
   if past.is_from_fresh { return }

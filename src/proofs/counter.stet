@@ -44,3 +44,13 @@ pub proof fn replay_counts_debt(follow_up: FollowUp, days: [Duty], day: Int) {
     replay_counts_run(:follow_up(follow_up), days, day - 1)
   }
 }
+
+// Counters that are the same once they're simplified stay so, and allow the same duties.
+pub proof fn alike_counters_stay_alike(rule: Rule, a: Counter, b: Counter, days: [Duty], day: Int) {
+  require simplified(rule, a) == simplified(rule, b) and 0 <= day < days.size
+  claim simplified(rule, replay(rule, a, days, day)) == simplified(rule, replay(rule, b, days, day))
+  claim allows(rule, replay(rule, a, days, day), days[day])
+    == allows(rule, replay(rule, b, days, day), days[day])
+
+  if day > 0 { alike_counters_stay_alike(rule, a, b, days, day - 1) }
+}
