@@ -2,11 +2,12 @@
 # Runs the built program, $PROGRAM, on inputs that are far larger than a real crew's.
 set -eu
 
+# Each run takes a few seconds at most. One that's stopped after a minute has exit code 124.
 expect_exit() {
   expected_code=$1
   shift
   code=0
-  "$PROGRAM" "$@" > out 2> err || code=$?
+  timeout 60 "$PROGRAM" "$@" > out 2> err || code=$?
   [ "$code" = "$expected_code" ] || { echo "$*: exit code $code: $(cat err)"; exit 1; }
 }
 
@@ -50,6 +51,36 @@ echo 'Last: fresh | 100 ?, 15 night, 250 ?' >> crew.roster
 expect_exit 1 options crew.rules crew.roster
 expect_lines 999 '^  115  *?  *travel$'
 expect_lines 1 "day 115 can't be night"
+
+# A whole company's rules, and a crew whose trip home was left out.
+cat > company.rules <<'RULES'
+duties day night travel rest training standby leave
+offshore means day or night
+work means offshore or travel or training or standby
+off means rest or leave
+at most 28 offshore in a row
+at most 14 night in a row
+at most 2 travel in a row
+at most 5 training in a row
+at most 7 standby in a row
+at most 30 leave in a row
+at most 35 work in a row
+at least 2 off in a row
+after night take 2 off before day
+after 7 night take 4 off before night
+after 7 offshore take 7 off before offshore
+after 14 offshore take 14 off before offshore
+after 21 offshore take 21 off before offshore
+after 3 standby take 2 off before standby
+after training take 1 rest before offshore
+after 14 leave take 30 work before leave
+between offshore and off take 1 travel
+RULES
+seq 200 | sed 's/.*/Member &: fresh, 2 rest | travel, 14 day, rest, 12 ?/' > stranded.roster
+expect_exit 1 options company.rules stranded.roster
+expect_lines 200 "day 16 can't be rest"
+expect_lines 200 '^    line '
+expect_lines 200 '^    line 21 '
 
 if [ -w /dev/full ]; then
   code=0
