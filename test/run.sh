@@ -82,6 +82,18 @@ expect_lines 200 "day 16 can't be rest"
 expect_lines 200 '^    line '
 expect_lines 200 '^    line 21 '
 
+# Rosters that fail on different days and for different rules, after blank days. No duty but rest
+# can go on for 40 days.
+for blanks in 1 2 3 5 8 13 21 34 55 89; do
+  for last in day night travel rest training standby leave; do
+    for duty in day night travel training standby leave work; do
+      echo "$blanks $last $duty: fresh, 2 $last | $blanks ?, 40 $duty"
+    done
+  done
+done > varied.roster
+expect_exit 1 options company.rules varied.roster
+expect_lines 490 "can't be completed"
+
 if [ -w /dev/full ]; then
   code=0
   "$PROGRAM" table crew.rules > /dev/full 2> err || code=$?
