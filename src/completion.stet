@@ -41,27 +41,8 @@ pub fn complete(lookup: Table, start: State, slots: [Duties]) -> Outcome {
     }
   }
 
-  var mornings: List<BitSet> = [BitSet.of([start])]
-  for day, slot in slots {
-    invariant mornings.size == day + 1 and are_mornings(lookup, start, slots, mornings)
-    invariant any state: State { reaches(lookup, start, slots, day, state) }
-
-    next = successors(lookup, mornings[day].list(), slot)
-    prove every state: State {
-      next.has(state) == reaches(lookup, start, slots, day + 1, state)
-    }
-
-    if next.list().is_empty() {
-      proof unreached_day_has_no_solution(lookup, start, slots, day + 1)
-      proof reached_days_are_solvable(lookup, start, slots, day)
-      proof reached_days_are_solvable(lookup, start, slots, day + 1)
-      return :stuck(day)
-    }
-
-    prove reaches(lookup, start, slots, day + 1, next.list()[0])
-    mornings.push(next)
-  }
-
+  mornings = reached_mornings(lookup, start, slots)
+  if mornings.size <= slots.size { return :stuck(mornings.size - 1) }
   var offers = List.filled(slots.size, Duties()), goals = mornings[slots.size]
   for day in reverse 0..slots.size {
     invariant offers.size == slots.size
@@ -95,7 +76,6 @@ pub fn complete(lookup: Table, start: State, slots: [Duties]) -> Outcome {
     )
   }
 
-  proof reached_end_has_solution(lookup, start, slots)
   prove every day in 0..slots.size {
     every duty: Duty {
       is_on_a_way(lookup, start, slots, day, duty)
@@ -106,6 +86,80 @@ pub fn complete(lookup: Table, start: State, slots: [Duties]) -> Outcome {
   }
 
   :offers(offers)
+}
+
+// Returns one way to fill the slots, if there is one.
+pub fn any_solution(lookup: Table, start: State, slots: [Duties]) -> List<Duty>? {
+  claim if result is some(roster) {
+    solves(lookup, start, slots, roster)
+  } else {
+    not is_solvable(lookup, start, slots)
+  }
+
+  mornings = reached_mornings(lookup, start, slots)
+  if mornings.size <= slots.size { return none }
+  var roster = List<Duty>.filled(slots.size, 0)
+  var states = List<State>.filled(slots.size + 1, mornings[slots.size].list()[0])
+  for day in reverse 0..slots.size {
+    invariant roster.size == slots.size and states.size == slots.size + 1
+    invariant reaches(lookup, start, slots, day, states[day])
+    invariant is_path(lookup, slots, states, roster, day)
+
+    (state, duty) = step_into(lookup, mornings[day].list(), slots[day], states[day + 1])
+    states[day] = state
+    roster[day] = duty
+  }
+
+  proof path_is_walked(lookup, slots, states, roster, slots.size)
+  roster
+}
+
+// Returns the states that each day can begin in, and then those that the roster can end in. It
+// stops at the first day that can't be filled.
+fn reached_mornings(lookup: Table, start: State, slots: [Duties]) -> List<BitSet> {
+  claim 1 <= result.size <= slots.size + 1 and are_mornings(lookup, start, slots, result)
+  claim (result.size > slots.size) == is_solvable(lookup, start, slots)
+  claim if result.size <= slots.size {
+    is_solvable(lookup, start, slots[..result.size - 1])
+      and not is_solvable(lookup, start, slots[..result.size])
+  }
+
+  var mornings: List<BitSet> = [BitSet.of([start])]
+  for day, slot in slots {
+    invariant mornings.size == day + 1 and are_mornings(lookup, start, slots, mornings)
+    invariant any state: State { reaches(lookup, start, slots, day, state) }
+
+    next = successors(lookup, mornings[day].list(), slot)
+    prove every state: State {
+      next.has(state) == reaches(lookup, start, slots, day + 1, state)
+    }
+
+    if next.list().is_empty() {
+      proof unreached_day_has_no_solution(lookup, start, slots, day + 1)
+      proof reached_days_are_solvable(lookup, start, slots, day)
+      proof reached_days_are_solvable(lookup, start, slots, day + 1)
+      return mornings
+    }
+
+    prove reaches(lookup, start, slots, day + 1, next.list()[0])
+    mornings.push(next)
+  }
+
+  proof reached_end_has_solution(lookup, start, slots)
+  mornings
+}
+
+// Returns one of the states, and a duty that leads from it to `goal`.
+fn step_into(lookup: Table, states: [State], slot: Duties, goal: State) -> (State, Duty) {
+  claim states.has(result.0) and slot.has(result.1) and lookup.cell(result.0, result.1) == goal
+
+  for state in states {
+    for duty in slot {
+      if lookup.next(state, duty) == goal { return (state, duty) }
+    }
+  }
+
+  panic("each morning's states are reached from the morning before")
 }
 
 fn successors(lookup: Table, states: [State], slot: Duties) -> BitSet {

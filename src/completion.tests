@@ -36,6 +36,14 @@ test "nothing is offered if the roster can't be finished" {
 
 test "an empty roster is complete" { expect outcome([night], []) == :offers([]) }
 
+test "one solution is found if there are any" {
+  book = rulebook.parse("duties day night rest\nafter night take 2 rest")
+  compiled = compiler.compile(book.rules, 3, [[]])
+  expect any_solution(compiled, 0, [[night], [day, rest], blank]) == [night, rest, rest]
+  expect any_solution(compiled, 0, [[night], blank, [day]]) is none
+  expect any_solution(compiled, 0, []) == []
+}
+
 test "the offers are what trying every roster finds" (seed: u64) {
   var rng = random.new(seed)
   written = model.random_rules(edit rng)

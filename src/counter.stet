@@ -45,6 +45,24 @@ pub fn after(rule: Rule, days: [Duty], start: Counter = Counter {}) -> Counter {
   counter
 }
 
+// Returns true if no day of the roster breaks the rule, for someone who was fresh before `past`.
+pub fn allows_roster(rule: Rule, past: [Duty], roster: [Duty]) -> Bool {
+  claim result == every day in 0..roster.size { not breaks(rule, past + roster, past.size + day) }
+
+  var counter = after(rule, past)
+  proof replay_joined(rule, Counter {}, past, roster, 0)
+  for day, duty in roster {
+    invariant counter == replay(rule, Counter {}, past + roster, past.size + day)
+    invariant every done in 0..day { not breaks(rule, past + roster, past.size + done) }
+
+    proof matches_rule(rule, past + roster, past.size + day)
+    if not allows(rule, counter, duty) { return false }
+    counter = step(rule, counter, duty)
+  }
+
+  true
+}
+
 // Clears the part of a counter that makes no difference to any later day.
 pub fn simplified(rule: Rule, counter: Counter) -> Counter {
   match rule {

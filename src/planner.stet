@@ -1,6 +1,7 @@
 // Plans a whole crew from one table.
 import ./compiler
 import ./completion { Outcome }
+import ./counter
 import ./lookup { Table }
 import ./roster { Member }
 import ./rulebook { WrittenRule, parts_of }
@@ -106,10 +107,22 @@ pub fn rules_to_blame(
   blamed
 }
 
-// Returns true if these rules leave no way to fill the member's first `days` days.
+// Returns true if these rules leave no way to fill the member's first `days` days. A table of all
+// of them can be huge, and few usually matter. So a rule is only compiled in once a trial roster
+// has broken it.
 fn is_stuck(written: [WrittenRule], duty_count: Size, member: Member, days: Size) -> Bool {
   claim result == not can_fill(parts_of(written), duty_count, member, days)
 
-  lookup = compiler.compile(written.flat_map(rule => rule.parts), duty_count, [member.past.days])
-  completion.complete(lookup, lookup.starts[0], member.slots[..days]) is :stuck(_)
+  rules = written.flat_map(rule => rule.parts)
+  pasts = [member.past.days]
+  var compiled = List<Rule>()
+  loop {
+    invariant every rule in compiled { rules.has(rule) }
+
+    lookup = compiler.compile(compiled, duty_count, pasts)
+    trial = completion.any_solution(lookup, lookup.starts[0], member.slots[..days]) else return true
+    broken = rules.first_where(rule => not counter.allows_roster(rule, member.past.days, trial))
+      else return false
+    compiled.push(broken)
+  }
 }

@@ -192,3 +192,26 @@ proof fn ways_are_solutions(lookup: Table, start: State, slots: [Duties], day: I
     prove solves(lookup, start, slots, roster) and roster[day] == duty
   }
 }
+
+// From day `first` on, the roster fits the slots, and leads from each of the states to the next.
+spec fn is_path(
+  lookup: Table,
+  slots: [Duties],
+  states: [State],
+  roster: [Duty],
+  first: Int,
+) -> Bool {
+  0 <= first
+    and roster.size == slots.size
+    and states.size == slots.size + 1
+    and every day in first..slots.size {
+      slots[day].has(roster[day]) and lookup.cell(states[day], roster[day]) == states[day + 1]
+    }
+}
+
+proof fn path_is_walked(lookup: Table, slots: [Duties], states: [State], roster: [Duty], day: Int) {
+  require is_path(lookup, slots, states, roster, 0) and 0 <= day <= slots.size
+  claim lookup.walk(states[0], roster, day) == states[day]
+
+  if day > 0 { path_is_walked(lookup, slots, states, roster, day - 1) }
+}
