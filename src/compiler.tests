@@ -2,6 +2,10 @@ import random
 import ./model
 import ./rulebook
 
+test "with no rules, every duty is always allowed" {
+  expect compile([], 2, [[], [1]]) == Table { duty_count: 2, rows: [[0, 0]], starts: [0, 0] }
+}
+
 test "a day of rest for each night takes little memory to compile" {
   var text = "duties day night rest\nat most 14 night in a row\n"
   for nights in 1..=14 {

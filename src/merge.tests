@@ -35,9 +35,9 @@ test "states that only differ far ahead stay apart" {
 test "a table of rules is merged as far as it can be, and no further" (seed: u64) {
   var rng = random.new(seed)
   pasts = [[], model.random_days(edit rng, 8)]
-  expect_minimal_and_equivalent(
-    product.combine(model.random_rules(edit rng), model.duty_count, pasts)
-  )
+  var full = model.free_table(model.duty_count, pasts.size)
+  for rule in model.random_rules(edit rng) { full = product.combine(full, rule, pasts) }
+  expect_minimal_and_equivalent(full)
 }
 
 test "so is any other table" (seed: u64) {

@@ -43,6 +43,11 @@ pub fn accepts(rules: [Rule], past: [Duty], roster: [Duty]) -> Bool {
   true
 }
 
+// Returns a table that accepts any roster.
+pub fn free_table(width: Size, start_count: Size) -> Table {
+  Table { duty_count: width, rows: [Row.filled(width, 0)], starts: List.filled(start_count, 0) }
+}
+
 // Returns true if a finger can follow the roster through the table.
 pub fn follows(lookup_table: Table, start: State, roster: [Duty]) -> Bool {
   var state = start

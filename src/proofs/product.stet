@@ -1,115 +1,111 @@
-// Why the combined table is exact: each state stands for a counter of each rule, and a walk through
-// the table replays them all.
+// Why the combined table is exact: a walk through it walks the old table and replays the counter.
 part of product
 
-spec fn is_after(rules: [Rule], past: [Duty], counters: [Counter]) -> Bool {
-  counters.size == rules.size and every index in 0..rules.size {
-    counters[index] == counter.replay(rules[index], Counter {}, past, past.size)
-  }
+spec fn is_step(lookup: Table, rule: Rule, pair: Pair, duty: Duty, next: Pair) -> Bool {
+  lookup.cell(pair.state, duty) == next.state
+    and counter.allows(rule, pair.counter, duty)
+    and next.counter == counter.step(rule, pair.counter, duty)
 }
 
-spec fn is_step(rules: [Rule], counters: [Counter], duty: Duty, next: [Counter]) -> Bool {
-  rules.size <= counters.size and next.size == rules.size and every index in 0..rules.size {
-    counter.allows(rules[index], counters[index], duty)
-      and next[index] == counter.step(rules[index], counters[index], duty)
-  }
+spec fn is_refused(lookup: Table, rule: Rule, pair: Pair, duty: Duty) -> Bool {
+  lookup.cell(pair.state, duty) is none or not counter.allows(rule, pair.counter, duty)
 }
 
-spec fn is_refused(rules: [Rule], counters: [Counter], duty: Duty) -> Bool {
-  any index in 0..min(rules.size, counters.size) {
-    not counter.allows(rules[index], counters[index], duty)
-  }
-}
-
-spec fn is_row(
-  rules: [Rule],
-  duty_count: Size,
-  found: [Counters],
-  state: Int,
-  row: [State?],
-) -> Bool {
-  0 <= state < found.size and row.size == duty_count and every duty in 0..row.size {
-    if row[duty] is some(next) {
-      next < found.size and is_step(rules, found[state], duty, found[next])
-    } else {
-      is_refused(rules, found[state], duty)
+spec fn is_row(lookup: Table, rule: Rule, found: [Pair], state: Int, row: [State?]) -> Bool {
+  0 <= state < found.size
+    and (every duty: Duty {
+      if duty >= row.size { lookup.cell(found[state].state, duty) is none }
+    })
+    and every duty in 0..row.size {
+      if row[duty] is some(next) {
+        next < found.size and is_step(lookup, rule, found[state], duty, found[next])
+      } else {
+        is_refused(lookup, rule, found[state], duty)
+      }
     }
-  }
 }
 
-spec fn are_rows(rules: [Rule], duty_count: Size, found: [Counters], rows: [Row]) -> Bool {
-  every state in 0..rows.size { is_row(rules, duty_count, found, state, rows[state]) }
+spec fn are_rows(lookup: Table, rule: Rule, found: [Pair], rows: [Row]) -> Bool {
+  every state in 0..rows.size { is_row(lookup, rule, found, state, rows[state]) }
 }
 
-spec fn are_starts(rules: [Rule], pasts: [List<Duty>], found: [Counters], starts: [State]) -> Bool {
-  starts.size <= pasts.size and every index in 0..starts.size {
-    starts[index] < found.size and is_after(rules, pasts[index], found[starts[index]])
-  }
+spec fn is_after(rule: Rule, past: [Duty], pair: Pair) -> Bool {
+  pair.counter == counter.replay(rule, Counter {}, past, past.size)
 }
 
-spec fn is_permitted_day(
-  rules: [Rule],
-  duty_count: Int,
-  past: [Duty],
-  roster: [Duty],
-  day: Int,
+spec fn are_starts(
+  lookup: Table,
+  rule: Rule,
+  pasts: [List<Duty>],
+  found: [Pair],
+  starts: [State],
 ) -> Bool {
-  0 <= day < roster.size
-    and roster[day] < duty_count
-    and every rule in rules { not breaks(rule, past + roster, past.size + day) }
+  starts.size <= min(pasts.size, lookup.starts.size) and every index in 0..starts.size {
+    starts[index] < found.size
+      and found[starts[index]].state == lookup.starts[index]
+      and is_after(rule, pasts[index], found[starts[index]])
+  }
 }
 
 proof fn walk_replays(
-  rules: [Rule],
-  found: [Counters],
+  lookup: Table,
+  rule: Rule,
+  found: [Pair],
   combined: Table,
   start: State,
   past: [Duty],
   roster: [Duty],
   count: Int,
 ) {
-  require combined.rows.size == found.size
-    and are_rows(rules, combined.duty_count, found, combined.rows)
-  require start < found.size and is_after(rules, past, found[start])
+  require combined.rows.size == found.size and are_rows(lookup, rule, found, combined.rows)
+  require start < found.size and is_after(rule, past, found[start])
   require 0 <= count <= roster.size
-  claim (combined.walk(start, roster, count) is not none) == every day in 0..count {
-    is_permitted_day(rules, combined.duty_count, past, roster, day)
-  }
+  claim (combined.walk(start, roster, count) is not none)
+    == (lookup.walk(found[start].state, roster, count) is not none
+      and every day in 0..count { not breaks(rule, past + roster, past.size + day) })
 
   claim if combined.walk(start, roster, count) is some(state) {
-    state < found.size and found[state].size == rules.size and every index in 0..rules.size {
-      found[state][index]
-        == counter.replay(rules[index], Counter {}, past + roster, past.size + count)
-    }
+    state < found.size
+      and lookup.walk(found[start].state, roster, count) == found[state].state
+      and found[state].counter == counter.replay(rule, Counter {}, past + roster, past.size + count)
   }
 
   if count == 0 { return }
 
-  day = count - 1
-  walk_replays(rules, found, combined, start, past, roster, day)
-  if combined.walk(start, roster, day) is some(state) {
-    prove every index in 0..rules.size {
-      counter.allows(rules[index], found[state][index], roster[day])
-        == not breaks(rules[index], past + roster, past.size + day)
-    } by {
-      counter.matches_rule(rules[index], past + roster, past.size + day)
-    }
-  }
+  walk_replays(lookup, rule, found, combined, start, past, roster, count - 1)
+  counter.matches_rule(rule, past + roster, past.size + count - 1)
 }
 
-proof fn product_is_exact(rules: [Rule], pasts: [List<Duty>], found: [Counters], combined: Table) {
-  require combined.rows.size == found.size
-    and are_rows(rules, combined.duty_count, found, combined.rows)
-  require combined.starts.size == pasts.size and are_starts(rules, pasts, found, combined.starts)
-  claim combined.is_exact(rules, combined.duty_count, pasts)
+proof fn product_is_exact(
+  lookup: Table,
+  rule: Rule,
+  pasts: [List<Duty>],
+  found: [Pair],
+  combined: Table,
+) {
+  require combined.rows.size == found.size and are_rows(lookup, rule, found, combined.rows)
+  require combined.starts.size == pasts.size and lookup.starts.size == pasts.size
+  require are_starts(lookup, rule, pasts, found, combined.starts)
+  claim adds_rule(lookup, rule, pasts, combined)
 
   prove every index in 0..pasts.size {
     every roster: List<Duty> {
       combined.accepts(combined.starts[index], roster)
-        == permits(rules, combined.duty_count, pasts[index], roster)
+        == (lookup.accepts(lookup.starts[index], roster) and every day in 0..roster.size {
+          not breaks(rule, pasts[index] + roster, pasts[index].size + day)
+        })
     }
   } by {
-    walk_replays(rules, found, combined, combined.starts[index], pasts[index], roster, roster.size)
+    walk_replays(
+      lookup,
+      rule,
+      found,
+      combined,
+      combined.starts[index],
+      pasts[index],
+      roster,
+      roster.size,
+    )
   }
 }
 
