@@ -16,7 +16,6 @@ pub fn compile(rules: [Rule], duty_count: Size, pasts: [List<Duty>]) -> Table {
   var lookup = without_rules(duty_count, pasts)
   for done, rule in ordered {
     invariant lookup.is_exact(ordered[..done], duty_count, pasts)
-    invariant lookup.has_distinct_futures() and lookup.has_no_unused_state()
 
     lookup = merge.minimize(product.combine(lookup, rule, pasts))
   }

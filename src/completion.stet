@@ -101,9 +101,9 @@ pub fn any_solution(lookup: Table, start: State, slots: [Duties]) -> List<Duty>?
   var roster = List<Duty>.filled(slots.size, 0)
   var states = List<State>.filled(slots.size + 1, mornings[slots.size].list()[0])
   for day in reverse 0..slots.size {
-    invariant roster.size == slots.size and states.size == slots.size + 1
-    invariant reaches(lookup, start, slots, day, states[day])
+    // The days that have been filled lead to the end, from a state that the earlier ones can reach.
     invariant is_path(lookup, slots, states, roster, day)
+    invariant reaches(lookup, start, slots, day, states[day])
 
     (state, duty) = step_into(lookup, mornings[day].list(), slots[day], states[day + 1])
     states[day] = state
@@ -127,7 +127,6 @@ fn reached_mornings(lookup: Table, start: State, slots: [Duties]) -> List<BitSet
   var mornings: List<BitSet> = [BitSet.of([start])]
   for day, slot in slots {
     invariant mornings.size == day + 1 and are_mornings(lookup, start, slots, mornings)
-    invariant any state: State { reaches(lookup, start, slots, day, state) }
 
     next = successors(lookup, mornings[day].list(), slot)
     prove every state: State {
@@ -136,7 +135,6 @@ fn reached_mornings(lookup: Table, start: State, slots: [Duties]) -> List<BitSet
 
     if next.list().is_empty() {
       proof unreached_day_has_no_solution(lookup, start, slots, day + 1)
-      proof reached_days_are_solvable(lookup, start, slots, day)
       proof reached_days_are_solvable(lookup, start, slots, day + 1)
       return mornings
     }
@@ -145,7 +143,6 @@ fn reached_mornings(lookup: Table, start: State, slots: [Duties]) -> List<BitSet
     mornings.push(next)
   }
 
-  proof reached_end_has_solution(lookup, start, slots)
   mornings
 }
 

@@ -50,7 +50,6 @@ pub fn allows_roster(rule: Rule, past: [Duty], roster: [Duty]) -> Bool {
   claim result == every day in 0..roster.size { not breaks(rule, past + roster, past.size + day) }
 
   var counter = after(rule, past)
-  proof replay_joined(rule, Counter {}, past, roster, 0)
   for day, duty in roster {
     invariant counter == replay(rule, Counter {}, past + roster, past.size + day)
     invariant every done in 0..day { not breaks(rule, past + roster, past.size + done) }

@@ -45,8 +45,6 @@ fn Found.row_of(edit self, lookup: Table, rule: Rule, state: State) -> Row {
   pair = @pairs[state]
   var row = Row()
   for duty in 0..lookup.rows[pair.state].size {
-    invariant every added in (old @pairs).size..@pairs.size { leads_to(row, added) }
-
     row.push(if advance(lookup, rule, pair, duty) is some(next) { @state_of(next) } else { none })
   }
 

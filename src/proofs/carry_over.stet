@@ -70,7 +70,6 @@ proof fn earlier_days_are_forgotten(
     roster,
     day,
   )
-  counter.matches_rule(rule, days + roster, days.size + day)
   counter.matches_rule(rule, earlier + days + roster, earlier.size + days.size + day)
 }
 
