@@ -9,11 +9,16 @@ SPEC.md leaves these open. Each has the answer that the program uses today.
   and the program works it out. She can't type a debt, or a state's number, which would mean
   something else as soon as a rule changed.
 - **What if those earlier days broke a rule,** as when weather keeps someone offshore? The breach is
-  reported and the roster is still planned. A breach cancels no debt.
+  reported and the roster is still planned. A breach cancels no debt, though a new run starts its
+  count again. So if a trip home was never listed, travel is still owed after a month of rest.
 - **Do debts add up?** No. If a second run ends while days are owed under the same rule, the count
   starts again at the full number. One day of rest counts toward every rule that's owed rest.
 - **What if a duty is on both sides of a `between`,** as in `between offshore and night`? Nothing is
   owed until a run of one side ends. So day to night needs no travel, but night to day does.
+- **Should a duty be offered if it leads to a dead end after the roster's last day?** It is, since
+  that day is as far as the program looks. The only sign is the warning, and that leaves out a dead
+  end that only a breach can reach, and a run that can go on but can never end.
+- **Is there a longest roster?** No. So a mistyped count of billions of days runs out of memory.
 
 ## Rules that must always hold
 1. The table accepts exactly the rosters that my written rules accept.
@@ -24,8 +29,6 @@ SPEC.md leaves these open. Each has the answer that the program uses today.
 6. A line that the program doesn't understand is refused, and never skipped.
 
 ## Other rules that a user would notice
-- The roster's last day is as far as the program looks. A duty is still offered if it leads to a dead
-  end after that day, and the warning about the dead end is the only sign.
 - A name begins with a letter, goes on with letters, digits, - or _, and is printed in lower case.
   It can't be `fresh`, or a word that shapes a rule, such as `after` or `or`.
 - A word processor's soft line break or page break ends a line, and so a comment. Messages number
@@ -39,7 +42,6 @@ SPEC.md leaves these open. Each has the answer that the program uses today.
 - A `between` line is one rule. It's blamed whole, and shows the larger debt of its two directions.
 - During a run that will start a rule's count again, what's left of an older debt is shown only if
   it holds back one of that run's own duties.
-- The warning only covers a dead end that can be reached from a fresh start without a breach.
 - Only the latest earlier breach of each rule is reported, and it doesn't change the exit code.
 - If separate sets of rules each make a roster impossible, only one set is named. Later lines are
   left out first.

@@ -36,11 +36,11 @@ command line, and with 3 if its output was lost.
 | `after night take 2 rest` | When a run of nights ends, the next 2 days are rest. |
 | `after night take 2 rest before offshore` | When it ends, there's no offshore day until there have been 2 of rest. Other duties, such as travel, may come before or between them. |
 | `after 8 offshore take 7 rest before offshore` | The same, but only for a run of 8 days or more. |
-| `between offshore and rest take 1 travel` | Going either way needs at least 1 day of travel first. |
+| `between offshore and rest take 1 travel` | Going either way needs at least 1 day of travel first. If a duty is on both sides, see NOTES.md. |
 
 Wherever a rule names a duty, it can name a group, or several with `or`. In both kinds of file, case
-and commas don't matter, and `#` begins a comment. If the rules can leave someone with no duty at
-all, both commands warn you and show how.
+and commas don't matter, and `#` begins a comment. If someone who keeps to the rules can be left with
+no duty at all, both commands warn you and show how.
 
 ## Rosters
 Each crew member has a line, with the days just before the roster, a `|`, and the days to plan. A
@@ -69,6 +69,7 @@ ends, the count starts again when the run ends.
 The days before the `|` have to go back far enough to show what's owed, or the line is refused. Or
 begin them with `fresh`, which is your word that at that point nothing was owed and no run, even of
 rest, was under way. So a new hire who has to travel out is `fresh, 2 rest`, and not just `fresh`.
+Under a `between` line, even `30 rest` doesn't go back far enough, since it doesn't show the trip home.
 
 ## What's proved
 These hold for any rules and any roster, from when the files have been read until the answer is put
@@ -96,14 +97,15 @@ the days themselves and without counters.
 
 These are only tested, mostly by running both commands on random files with three to six duties, and
 comparing what they print with a slow, plain reading of the rules:
-- Reading the two files, which includes turning a `between` line into its two directions, and
-  refusing a line that isn't understood.
+- Reading the two files, which includes finding where lines and comments end, turning a `between`
+  line into its two directions, and refusing a line that isn't understood or repeats a name.
 - Passing what was read to the proved code, the wording and layout of its answers, and exit codes.
 - Earlier breaches, dead ends, and the table's "first reached by" column.
-- That a past which goes back far enough is accepted, and that the check on merging never does stop
-  the program.
+- That a past which goes back far enough is accepted, and that the program's checks on its own
+  work, such as the one on merging, never do stop it.
 
 ## Size
 There's no limit but memory. The example's table has 72 states, and planning a year with it for 1,000
-people takes under a second. Debts that can run side by side multiply the states: a table of 1.4
-million took 10 seconds and 2.4 GB.
+people takes under a second. Debts that can run side by side multiply the states: a table of 1.3
+million took 5 seconds and 1.2 GB. Blank days cost more with a large table: with 147,000 states, a
+blank year took over half a second for each person.
