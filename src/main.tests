@@ -246,6 +246,79 @@ test "planning warns of a dead end too" with scenarios {
   })
 }
 
+const hitch_rules = """
+  duties day travel rest course
+  work means day or travel or course
+  at least 7 day in a row
+  at most 14 work in a row
+  between day and rest take 1 travel
+  """
+
+test "says which offers lead to a dead end after the roster" with scenarios {
+  crew = """
+    Ravi: fresh, 2 rest, 6 course, travel | 3 ?
+    Sita: fresh, 2 rest, 5 course, travel | 3 ?
+    Dev: fresh, 2 rest, 6 course, travel | 3 day
+    """
+  expected = """
+    Ravi
+      days  written  may take
+      1-3   ?        day or travel or rest or course
+      Days 1-2: day leads to a dead end after the roster
+
+    Sita
+      days  written  may take
+      1-3   ?        day or travel or rest or course
+
+    Dev
+      days  written  may take
+      1-3   day      day
+      Every way to fill this roster leads to a dead end after it.
+
+    """
+  with_rules(hitch_rules, () => {
+    outcome = options(crew)
+    expect outcome.exit_code == 0 and outcome.stdout == expected
+  })
+}
+
+test "a dead end that only a breach reaches is told too, even with no days to plan" with scenarios {
+  crew = """
+    Anil: fresh, 4 day, night |
+    Keisha: fresh, 4 day, night | ?
+    Marlon: fresh, 4 day | 3 ?
+    """
+  expected = """
+    Anil
+      Broken 1 day before the start: line 2 (after day take 2 rest before night)
+      Owed at the start: 2 days for line 2 (after day take 2 rest before night)
+      Owed at the start: 2 days for line 3 (at least 3 night in a row)
+      No days to plan.
+      Every way to fill this roster leads to a dead end after it.
+
+    Keisha
+      Broken 1 day before the start: line 2 (after day take 2 rest before night)
+      Owed at the start: 2 days for line 2 (after day take 2 rest before night)
+      Owed at the start: 2 days for line 3 (at least 3 night in a row)
+      This roster can't be completed: day 1 has no possible duty, because of
+        line 2 (after day take 2 rest before night)
+        line 3 (at least 3 night in a row)
+
+    Marlon
+      Owed when this run ends: 2 days for line 2 (after day take 2 rest before night)
+      days  written  may take
+      1-2   ?        day or rest
+      3     ?        day or night or rest
+
+    """
+  with_rules(
+    "duties day night rest\nafter day take 2 rest before night\nat least 3 night in a row",
+    () => {
+      expect options(crew) == CommandResult { exit_code: 1, stdout: expected }
+    },
+  )
+}
+
 test "a mistake in a roster stops the whole run" with scenarios {
   with_rules(small_rules, () => {
     expect options("Ann: fresh | ?\nBo: fresh | dya") == CommandResult {
