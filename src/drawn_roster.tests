@@ -153,11 +153,48 @@ fn DrawnMember.stuck_lines(self, file: RulesFile) -> List<Text> {
   panic("all of the rules together are enough")
 }
 
+// Drawn files have a few rules of up to 3 days, so their dead ends come far sooner than this.
+const for_ever = 20
+
+fn can_go_on(file: RulesFile, past: [Duty], days: Int) -> Bool {
+  days == 0 or file.all_duties().any(duty => {
+    allows(file.rules, past, duty) and can_go_on(file, past + [duty], days - 1)
+  })
+}
+
+// `rosters` is every way to complete the member's roster.
+fn DrawnMember.dead_end_lines(self, file: RulesFile, rosters: [List<Duty>]) -> List<Text> {
+  if not rosters.any(roster => can_go_on(file, @past + roster, for_ever)) {
+    return ["Every way to fill this roster leads to a dead end after it."]
+  }
+
+  days = List.filled_by(@slots.size, day => {
+    file.all_duties().filter(duty => {
+      with_it = rosters.filter(roster => roster[day] == duty)
+      not with_it.is_empty()
+        and not with_it.any(roster => can_go_on(file, @past + roster, for_ever))
+    })
+  })
+
+  var lines = List<Text>(), done = 0
+  for same in days.chunks_by(duties => duties) {
+    range = if same.size == 1 { "Day {done + 1}" } else { "Days {done + 1}-{done + same.size}" }
+    if not same[0].is_empty() {
+      lines.push("{range}: {names(file, same[0])} leads to a dead end after the roster")
+    }
+
+    done += same.size
+  }
+
+  lines
+}
+
 // The columns have one space between them.
 pub fn DrawnMember.plan_lines(self, file: RulesFile) -> List<Text> {
-  if @slots.is_empty() { return ["No days to plan."] }
   rosters = @rosters(file.rules, @slots.size)
   if rosters.is_empty() { return @stuck_lines(file) }
+  dead_ends = @dead_end_lines(file, rosters)
+  if @slots.is_empty() { return ["No days to plan."] + dead_ends }
   days = List.filled_by(@slots.size, day => {
     written = if @slots[day] == file.all_duties() { "?" } else { names(file, @slots[day]) }
     offered = file.all_duties().filter(duty => rosters.any(roster => roster[day] == duty))
@@ -171,5 +208,5 @@ pub fn DrawnMember.plan_lines(self, file: RulesFile) -> List<Text> {
     done += same.size
   }
 
-  lines
+  lines + dead_ends
 }

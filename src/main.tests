@@ -446,6 +446,27 @@ test "the options that are printed for drawn files are what trying every roster 
   })
 }
 
+// Only about one drawn roster in a hundred leads to a dead end, so this draws until one does.
+test "the dead ends that are named are what trying every way to go on finds" (seed: u64)
+    with scenarios {
+  var rng = random.new(seed)
+  wanted = each("Day ", "Days ", "Every way")
+  loop {
+    file = RulesFile.draw(edit rng)
+    member = DrawnMember.draw(edit rng, file)
+    plan = member.plan_lines(file)
+    if not plan.any(line => line.starts_with(wanted)) { continue }
+    with_rules(file.lines.join("\n"), () => {
+      outcome = options("Ann: fresh, {member.spell(edit rng, file)}")
+      expect outcome.exit_code == 0
+      expect unpadded_lines(outcome.stdout)[1..]
+        == member.breach_lines(file) + member.debt_lines(file) + plan
+    })
+
+    return
+  }
+}
+
 test "a line without fresh is refused, or its report is right whatever came earlier" (seed: u64)
     with scenarios {
   var rng = random.new(seed)
