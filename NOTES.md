@@ -15,9 +15,7 @@ SPEC.md leaves these open. Each has the answer that the program uses today.
   starts again at the full number. One day of rest counts toward every rule that's owed rest.
 - **What if a duty is on both sides of a `between`,** as in `between offshore and night`? Nothing is
   owed until a run of one side ends. So day to night needs no travel, but night to day does.
-- **Should a duty be offered if it leads to a dead end after the roster's last day?** It is, since
-  that day is as far as the program looks. The only sign is the warning, and that leaves out a dead
-  end that only a breach can reach, and a run that can go on but can never end.
+- **Should there be a warning of a run that can go on but can never end?** There's none.
 - **Is there a longest roster?** No. So a mistyped count of billions of days runs out of memory.
 
 ## Rules that must always hold
@@ -27,6 +25,8 @@ SPEC.md leaves these open. Each has the answer that the program uses today.
 4. Rest owed at the start of a roster is never forgotten.
 5. The table is as small as it can be: no two states have the same future choices.
 6. A line that the program doesn't understand is refused, and never skipped.
+7. I'm told that a duty leads to a dead end if, and only if, it's offered and no completion with it
+   can be carried on for ever within the rules. The "Every way" line stands for all of them.
 
 ## Other rules that a user would notice
 - A name begins with a letter, goes on with letters, digits, - or _, and is printed in lower case.
@@ -43,5 +43,7 @@ SPEC.md leaves these open. Each has the answer that the program uses today.
 - During a run that will start a rule's count again, what's left of an older debt is shown only if
   it holds back one of that run's own duties.
 - Only the latest earlier breach of each rule is reported, and it doesn't change the exit code.
+- A dead end after the roster doesn't change the offers or the exit code. Days in a row that name
+  the same duties for it share a line, even if they were written differently.
 - If separate sets of rules each make a roster impossible, only one set is named. Later lines are
   left out first.

@@ -63,6 +63,17 @@ With examples/trinidad.rules, `options` prints:
 Each offer holds by itself, and taking one can rule out another, so write your choice in and run it
 again. If a roster can't be completed, you get the first day that fails and the rules that cause it.
 
+An offer can still lead to a dead end: however the days after the roster are filled, one comes with
+no possible duty. If every way to complete the roster with that duty does, the report ends by naming
+it, even where only an earlier breach led there:
+
+    Days 1-2: day leads to a dead end after the roster
+    Day 5: day or night leads to a dead end after the roster
+
+If every way to complete it does, even with no days to plan, there's one line in place of those:
+
+    Every way to fill this roster leads to a dead end after it.
+
 The days owed for one line don't add up. If it has some owed at the start and some when this run
 ends, the count starts again when the run ends.
 

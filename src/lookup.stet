@@ -1,4 +1,5 @@
 // A lookup table, which has a row for each state and a column for each duty.
+import graph { Graph }
 import ./rules { Duty, Rule, permits }
 
 part proofs/lookup
@@ -16,6 +17,15 @@ pub data Table {
 }
 
 pub fn Table.next(self, state: State, duty: Duty) -> State? { @rows[state][duty] }
+
+pub fn Table.allows_nothing(self, state: State) -> Bool { @rows[state].all(cell => cell is none) }
+
+// Returns which states lead to which, whatever the duty.
+pub fn Table.graph(self) -> Graph {
+  Graph.of(@rows, (edges, row) => {
+    for cell in row { edges.add(cell else continue) }
+  })
+}
 
 pub spec fn Table.cell(self, state: Int, duty: Duty) -> State? {
   if 0 <= state < @rows.size and duty < @rows[state].size { @rows[state][duty] } else { none }

@@ -60,8 +60,10 @@ fn print_options(rules_file: cli.File, roster_file: cli.File) -> u8 {
   book = read_rules(rules_file)
   crew = read_crew(book, roster_file)
   plan = planner.plan(book.rules, book.duties.size, crew)
-  reports =
-    List.filled_by(crew.size, index => options_report.text(book, crew[index], plan.outcomes[index]))
+  reports = List.filled_by(crew.size, index => {
+    options_report.text(book, crew[index], plan.outcomes[index], plan.dead_ends[index])
+  })
+
   print(reports.join("\n"))
   warn_of_dead_end(book, plan.lookup)
   if plan.outcomes.any(outcome => outcome is :stuck(_)) { 1 } else { 0 }

@@ -2,14 +2,15 @@
 import printf
 import unicode
 import ./completion { Outcome }
+import ./dead_ends { DeadEnds }
 import ./planner
 import ./roster { Member }
 import ./rulebook { Rulebook }
 import ./rules { Duties }
 
-pub fn text(book: Rulebook, member: Member, outcome: Outcome) -> Text {
+pub fn text(book: Rulebook, member: Member, outcome: Outcome, dead_ends: DeadEnds) -> Text {
   body = match outcome {
-    :offers(offers) => offer_lines(book, member.slots, offers)
+    :offers(offers) => offer_lines(book, member.slots, offers) + dead_end_lines(book, dead_ends)
     :stuck(day) => stuck_lines(book, member, day)
   }
 
@@ -47,6 +48,10 @@ fn names(book: Rulebook, duties: Duties) -> Text {
 
 // Some days in a row, counted from 0, that share a line of the report.
 data Span { first: Size, last: Size, written: Duties, offered: Duties }
+
+fn Span.day_numbers(self) -> Text {
+  if @first == @last { "{@last + 1}" } else { "{@first + 1}-{@last + 1}" }
+}
 
 // The spans have each of the first `days` days once, and in order.
 spec fn covers(spans: [Span], days: Int) -> Bool {
@@ -88,13 +93,24 @@ fn offer_lines(book: Rulebook, slots: [Duties], offers: [Duties]) -> List<Text> 
   var rows: List<List<Text>> = [["days", "written", "may take"]]
   for span in spans_of(slots, offers) {
     rows.push([
-      if span.first == span.last { "{span.last + 1}" } else { "{span.first + 1}-{span.last + 1}" },
+      span.day_numbers(),
       if span.written.size == book.duties.size { "?" } else { names(book, span.written) },
       names(book, span.offered),
     ])
   }
 
   unicode.format_table(rows, []).lines().map(line => "{line}")
+}
+
+fn dead_end_lines(book: Rulebook, dead_ends: DeadEnds) -> List<Text> {
+  :by_day(named) =
+    dead_ends else return ["Every way to fill this roster leads to a dead end after it."]
+
+  // These days are joined by the duties alone, whatever was written for them.
+  spans_of(named, named).filter(span => not span.offered.is_empty()).map(span => {
+    noun = if span.first == span.last { "Day" } else { "Days" }
+    "{noun} {span.day_numbers()}: {names(book, span.offered)} leads to a dead end after the roster"
+  })
 }
 
 fn stuck_lines(book: Rulebook, member: Member, day: Size) -> List<Text> {

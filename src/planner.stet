@@ -2,6 +2,7 @@
 import ./compiler
 import ./completion { Outcome }
 import ./counter
+import ./dead_ends { DeadEnds }
 import ./lookup { Table }
 import ./roster { Member }
 import ./rulebook { WrittenRule, parts_of }
@@ -10,8 +11,9 @@ import ./rules { Duty, Rule, permits }
 part proofs/planner
 
 pub data Plan {
-  lookup: Table,            // Its first start is the fresh one, and the members' starts follow.
-  outcomes: List<Outcome>,  // One for each member.
+  lookup: Table,              // Its first start is the fresh one, and the members' starts follow.
+  outcomes: List<Outcome>,    // One for each member.
+  dead_ends: List<DeadEnds>,  // One for each member.
 }
 
 // The roster keeps to what was written for the member, and to the rules after the member's past.
@@ -71,7 +73,14 @@ pub fn plan(rules: [Rule], duty_count: Size, crew: [Member]) -> Plan {
     outcomes.push(completion.complete(lookup, lookup.starts[index + 1], member.slots))
   }
 
-  Plan { lookup, outcomes }
+  Plan { lookup, outcomes, dead_ends: find_dead_ends(lookup, crew, outcomes) }
+}
+
+fn find_dead_ends(lookup: Table, crew: [Member], outcomes: [Outcome]) -> List<DeadEnds> {
+  safe = dead_ends.pruned(lookup)
+  List.filled_by(crew.size, index => {
+    dead_ends.find(safe, lookup.starts[index + 1], crew[index].slots, outcomes[index])
+  })
 }
 
 // For a member who's stuck on `day`, returns some rules that are enough to cause that, and none of

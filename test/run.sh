@@ -22,6 +22,12 @@ expect_exit 0 table long.rules
 expect_lines 1 '^200,001 states'
 expect_lines 1 '^200000  *-  *0  fresh, 200000 work$'
 
+# A dead end that's far beyond the roster: a run of work can never get long enough to end.
+printf 'duties work rest\nat most 200000 work in a row\nat least 200001 work in a row\n' > far.rules
+echo 'Ann: fresh | 365 ?' > far.roster
+expect_exit 0 options far.rules far.roster
+expect_lines 1 '^  Days 1-365: work leads to a dead end after the roster$'
+
 # Debts that run side by side multiply: each of these three can have 1 to 30 days left, or none.
 cat > wide.rules <<'RULES'
 duties a b c pay-a pay-b pay-c
