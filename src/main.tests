@@ -72,6 +72,30 @@ test "warns of rules that can leave someone with no duty" with scenarios {
   })
 }
 
+test "both commands warn of rules that never let someone come off nights" with scenarios {
+  endless_nights = """
+    duties day night travel rest
+    offshore means day or night
+    after night take 2 rest
+    between offshore and rest take 1 travel
+    """
+  expected = """
+    4 states. Each cell is the state after that duty, or - if the duty isn't allowed.
+
+    state  day  night  travel  rest  first reached by
+        0    1      2       0     3  fresh
+        1    1      2       0     -  fresh, 1 day
+        2    -      2       -     -  fresh, 1 night
+        3    -      -       0     3  fresh, 1 rest
+
+    """
+  stderr = "warning: the rules never again allow day or travel or rest after: fresh, 1 night\n"
+  with_rules(endless_nights, () => {
+    expect run_command("table rules") == CommandResult { stdout: expected, stderr }
+    expect options("Ann: fresh |") == CommandResult { stdout: "Ann\n  No days to plan.\n", stderr }
+  })
+}
+
 test "a bad or missing rules file prints no table" with scenarios {
   with_rules("duties day\nat most 2 night in a row", () => {
     expect run_command("table rules") == CommandResult {
