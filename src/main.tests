@@ -343,6 +343,22 @@ test "a dead end that only a breach reaches is told too, even with no days to pl
   )
 }
 
+// Bo's past gives the second trap the lower number in the table that the crew is planned from.
+test "the warning is about the first row that table prints, whoever is planned" with scenarios {
+  two_traps = """
+    duties day night travel rest
+    after day take 1 rest
+    after day take 1 travel
+    after night take 1 rest
+    after night take 1 travel
+    """
+  stderr = "warning: the rules never again allow night or travel or rest after: fresh, 1 day\n"
+  with_rules(two_traps, () => {
+    expect run_command("table rules").stderr == stderr
+    expect options("Bo: fresh, night | ?").stderr == stderr
+  })
+}
+
 test "a mistake in a roster stops the whole run" with scenarios {
   with_rules(small_rules, () => {
     expect options("Ann: fresh | ?\nBo: fresh | dya") == CommandResult {
@@ -413,8 +429,31 @@ fn expect_shortest_routes(rows: [PrintedRow]) {
   }
 }
 
+// Returns the duties that no row allows, of those that can be reached from this one.
+fn lost_duties(file: RulesFile, rows: [PrintedRow], start: Size) -> List<Duty> {
+  var reached: List<Size> = [start], done = 0
+  while done < reached.size {
+    for cell in rows[reached[done]].cells { reached.push_unique(cell else continue) }
+    done += 1
+  }
+
+  file.all_duties().filter(duty => reached.all(state => rows[state].cells[duty] is none))
+}
+
+fn expected_loss_warning(file: RulesFile, rows: [PrintedRow]) -> Text {
+  for state, row in rows {
+    lost = lost_duties(file, rows, state).map(duty => file.names[duty])
+    if not lost.is_empty() {
+      return "warning: the rules never again allow {lost.join(" or ")} after: {row.route_text}\n"
+    }
+  }
+
+  ""
+}
+
 fn expected_warning(file: RulesFile, rows: [PrintedRow]) -> Text {
-  dead_end = rows.first_where(row => row.cells.all(cell => cell is none)) else return ""
+  dead_end = rows.first_where(row => row.cells.all(cell => cell is none))
+    else return expected_loss_warning(file, rows)
   var warning = "warning: the rules allow no duty at all after: {dead_end.route_text}\n"
   for duty, name in file.names {
     rule = file.rules.first_where(rule => rule.forbids(dead_end.route, duty))
@@ -440,6 +479,24 @@ test "the table that's printed for a drawn file is exact and minimal" (seed: u64
     }
 
     expect outcome.stderr == expected_warning(file, rows)
+  })
+}
+
+// Few drawn files can lose a duty for good, so this draws until one does.
+test "both commands warn of the first row that has lost a duty" (seed: u64) with scenarios {
+  var rng = random.new(seed)
+  scenarios.run(main, autostart: false, () => {
+    loop {
+      file = RulesFile.draw(edit rng)
+      write_file("rules", file.lines.join("\n"))
+      outcome = run_command("table rules")
+      warning = expected_warning(file, printed_table.rows_of(outcome.stdout, file.names))
+      expect outcome.exit_code == 0 and outcome.stderr == warning
+      if not warning.contains("never again") { continue }
+      member = DrawnMember.draw(edit rng, file)
+      expect options("Ann: fresh, {member.spell(edit rng, file)}").stderr == warning
+      return
+    }
   })
 }
 
