@@ -15,7 +15,6 @@ SPEC.md leaves these open. Each has the answer that the program uses today.
   starts again at the full number. One day of rest counts toward every rule that's owed rest.
 - **What if a duty is on both sides of a `between`,** as in `between offshore and night`? Nothing is
   owed until a run of one side ends. So day to night needs no travel, but night to day does.
-- **Should there be a warning of a run that can go on but can never end?** There's none.
 - **Is there a longest roster?** No. So a mistyped count of billions of days runs out of memory.
 
 ## Rules that must always hold
@@ -45,5 +44,7 @@ SPEC.md leaves these open. Each has the answer that the program uses today.
 - Only the latest earlier breach of each rule is reported, and it doesn't change the exit code.
 - A dead end after the roster doesn't change the offers or the exit code. Days in a row that name
   the same duties for it share a line, even if they were written differently.
+- The warnings are about the rules alone, so both commands print the same, whoever is planned. They
+  leave out what only a breach reaches, and don't change the exit code.
 - If separate sets of rules each make a roster impossible, only one set is named. Later lines are
   left out first.

@@ -40,7 +40,10 @@ command line, and with 3 if its output was lost.
 
 Wherever a rule names a duty, it can name a group, or several with `or`. In both kinds of file, case
 and commas don't matter, and `#` begins a comment. If someone who keeps to the rules can be left with
-no duty at all, both commands warn you and show how.
+no duty at all, both commands warn you and show how. Otherwise, if they can reach a point after which
+some duty can never be taken, both warn of the first such row of the table:
+
+    warning: the rules never again allow day or travel or rest after: fresh, 1 night
 
 ## Rosters
 Each crew member has a line, with the days just before the roster, a `|`, and the days to plan. A

@@ -43,15 +43,15 @@ fn print(text: Str) {
   io.with_stdout(add => add(text)) catch e { fail Failure.output_lost("{e.text()}") }
 }
 
-fn warn_of_dead_end(book: Rulebook, lookup: Table) {
-  if table_report.dead_end_warning(book, lookup) is some(warning) { io.print_error(warning) }
+fn warn(book: Rulebook, lookup: Table) {
+  if table_report.warning(book, lookup) is some(warning) { io.print_error(warning) }
 }
 
 fn print_table(rules_file: cli.File) -> u8 {
   book = read_rules(rules_file)
   lookup = compiler.compile(book.rules, book.duties.size, [[]])
   print(table_report.text(book, lookup))
-  warn_of_dead_end(book, lookup)
+  warn(book, lookup)
   0
 }
 
@@ -65,7 +65,7 @@ fn print_options(rules_file: cli.File, roster_file: cli.File) -> u8 {
   })
 
   print(reports.join("\n"))
-  warn_of_dead_end(book, plan.lookup)
+  warn(book, plan.lookup)
   if plan.outcomes.any(outcome => outcome is :stuck(_)) { 1 } else { 0 }
 }
 

@@ -42,10 +42,6 @@ fn carry_over_lines(book: Rulebook, member: Member) -> List<Text> {
   breaches + debts
 }
 
-fn names(book: Rulebook, duties: Duties) -> Text {
-  duties.map(duty => book.duties[duty]).join(" or ")
-}
-
 // Some days in a row, counted from 0, that share a line of the report.
 data Span { first: Size, last: Size, written: Duties, offered: Duties }
 
@@ -94,8 +90,8 @@ fn offer_lines(book: Rulebook, slots: [Duties], offers: [Duties]) -> List<Text> 
   for span in spans_of(slots, offers) {
     rows.push([
       span.day_numbers(),
-      if span.written.size == book.duties.size { "?" } else { names(book, span.written) },
-      names(book, span.offered),
+      if span.written.size == book.duties.size { "?" } else { book.names_of(span.written) },
+      book.names_of(span.offered),
     ])
   }
 
@@ -109,7 +105,8 @@ fn dead_end_lines(book: Rulebook, dead_ends: DeadEnds) -> List<Text> {
   // These days are joined by the duties alone, whatever was written for them.
   spans_of(named, named).filter(span => not span.offered.is_empty()).map(span => {
     noun = if span.first == span.last { "Day" } else { "Days" }
-    "{noun} {span.day_numbers()}: {names(book, span.offered)} leads to a dead end after the roster"
+    duties = book.names_of(span.offered)
+    "{noun} {span.day_numbers()}: {duties} leads to a dead end after the roster"
   })
 }
 
@@ -118,7 +115,7 @@ fn stuck_lines(book: Rulebook, member: Member, day: Size) -> List<Text> {
   problem = if slot.size == book.duties.size {
     "has no possible duty"
   } else {
-    "can't be {names(book, slot)}"
+    "can't be {book.names_of(slot)}"
   }
 
   var lines: List<Text> = ["This roster can't be completed: day {day + 1} {problem}, because of"]

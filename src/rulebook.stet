@@ -50,6 +50,10 @@ fn Rulebook.add(edit self, take rule: WrittenRule) {
 
 pub fn Rulebook.all_duties(self) -> Duties { List.filled_by(@duties.size, duty => duty) }
 
+pub fn Rulebook.names_of(self, duties: Duties) -> Text {
+  duties.map(duty => @duties[duty]).join(" or ")
+}
+
 // Reads the name of one duty or one group.
 pub fn Rulebook.read_name(self, edit line: Words) -> Duties {
   duties =

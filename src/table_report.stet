@@ -1,28 +1,58 @@
 // Writes a lookup table for people to read. Its first start has to be the fresh one.
+import bitset { BitSet }
 import unicode
 import ./counter
-import ./lookup { Table }
+import ./lookup { State, Table }
 import ./rulebook { Rulebook, WrittenRule }
 import ./rules { Duty }
 
 data Stretch { duty: Duty, days: Size }
 type Route = List<Stretch>
 
-// Returns a shortest way to reach each state from a fresh start, where there is one.
-fn shortest_routes(lookup: Table) -> List<Route?> {
-  var routes = List<Route?>.filled(lookup.rows.size, none), waiting = Deque<Size>()
-  routes[lookup.starts[0]] = Route()
+data Step { from: State, duty: Duty, to: State }
+
+// Returns the last step of a shortest way from a fresh start to each other state that has one. They
+// come in the order of the printed table's rows, even if this table has other starts too.
+fn first_steps(lookup: Table) -> List<Step> {
+  var steps = List<Step>(), reached = BitSet.of([lookup.starts[0]]), waiting = Deque<State>()
   waiting.push_back(lookup.starts[0])
-  while waiting.pop_front() is some(state) {
-    for duty, cell in lookup.rows[state] {
-      if cell is some(next) and routes[next] is none {
-        routes[next] = extended(routes[state] else panic("a waiting state has a route"), duty)
-        waiting.push_back(next)
+  while waiting.pop_front() is some(from) {
+    for duty, cell in lookup.rows[from] {
+      if cell is some(to) and reached.add(to) {
+        steps.push(Step { from, duty, to })
+        waiting.push_back(to)
       }
     }
   }
 
+  steps
+}
+
+// Returns a shortest way to reach each state from a fresh start, where there is one.
+fn shortest_routes(lookup: Table) -> List<Route?> {
+  var routes = List<Route?>.filled(lookup.rows.size, none)
+  routes[lookup.starts[0]] = Route()
+  for step in first_steps(lookup) {
+    routes[step.to] = extended(routes[step.from] else panic("it was reached first"), step.duty)
+  }
+
   routes
+}
+
+// Returns the first of the printed table's states that's a goal, and its route. The fresh state
+// allows every duty, so it's never what a warning is about, and is left out.
+fn first_reached(lookup: Table, is_goal: fn(State) -> Bool) -> (State, Route)? {
+  steps = first_steps(lookup)
+  goal = try steps.first_where(step => is_goal(step.to))?.to
+  var backward = Route(), state = goal
+  for step in reverse steps {
+    if step.to == state {
+      backward = extended(backward, step.duty)
+      state = step.from
+    }
+  }
+
+  (goal, backward.reversed())
 }
 
 fn extended(take route: Route, duty: Duty) -> Route {
@@ -59,18 +89,34 @@ fn forbids(rule: WrittenRule, past: [Duty], duty: Duty) -> Bool {
   rule.parts.any(part => not counter.allows(part, counter.after(part, past), duty))
 }
 
+// Returns what's wrong with the rules, for someone who keeps to them.
+pub fn warning(book: Rulebook, lookup: Table) -> Text? {
+  dead_end_warning(book, lookup) else lost_duty_warning(book, lookup)
+}
+
 // If the rules can leave someone with no duty to take, says how, and what rules out each duty.
-pub fn dead_end_warning(book: Rulebook, lookup: Table) -> Text? {
-  // A minimal table has at most one such state.
-  state = try lookup.rows.find_where(row => row.all(cell => cell is none))
-  route = try shortest_routes(lookup)[state]
+fn dead_end_warning(book: Rulebook, lookup: Table) -> Text? {
+  (_, route) = try first_reached(lookup, state => lookup.allows_nothing(state))
   past = route.flat_map(stretch => List.filled(stretch.days, stretch.duty))
-  var warning = "warning: the rules allow no duty at all after: {route_text(book, route)}"
+  var message = "warning: the rules allow no duty at all after: {route_text(book, route)}"
   for duty, name in book.duties {
     rule = book.written.first_where(rule => forbids(rule, past, duty))
       else panic("the table only refuses what a rule forbids")
-    warning.add("\n  {name} would break {rule.cite()}")
+    message.add("\n  {name} would break {rule.cite()}")
   }
 
-  warning
+  message
+}
+
+// If the rules can leave someone unable ever to take some duties, says how, and which.
+fn lost_duty_warning(book: Rulebook, lookup: Table) -> Text? {
+  // For each duty, whether each state can get to one that allows it.
+  backward = lookup.graph().reversed()
+  is_kept = book.all_duties().map(duty => {
+    backward.descendants(lookup.rows.map(row => row[duty] is not none))
+  })
+
+  (first, route) = try first_reached(lookup, state => is_kept.any(column => not column[state]))
+  lost = book.all_duties().filter(duty => not is_kept[duty][first])
+  "warning: the rules never again allow {book.names_of(lost)} after: {route_text(book, route)}"
 }
