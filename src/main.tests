@@ -108,6 +108,18 @@ test "a bad or missing rules file prints no table" with scenarios {
   })
 }
 
+test "a between line with a duty on both sides is refused" with scenarios {
+  overlapping = """
+    duties day night travel rest
+    offshore means day or night
+    between offshore and night take 1 travel
+    """
+  with_rules(overlapping, () => {
+    expect run_command("table rules")
+      == CommandResult { exit_code: 2, stderr: "crew-rules: rules:3: night is on both sides\n" }
+  })
+}
+
 fn options(roster_text: [u8]) -> CommandResult {
   write_file("roster", roster_text)
   run_command("options rules roster")
