@@ -1,3 +1,7 @@
+import random
+import ./compiler
+import ./model
+
 const heading = "duties day night travel rest\noffshore means day or night\n"
 
 fn rules_of(line: Str) -> List<Rule> { parse(heading + line).rules }
@@ -33,6 +37,31 @@ test "between is a follow-up in each direction" {
 test "between is still one rule to its writer" {
   book = parse(heading + "between offshore and rest take 2 travel\nat most 2 travel in a row")
   expect book.written.map(rule => (rule.line.number, rule.parts.size)) == [(3, 2), (4, 1)]
+}
+
+test "a between line that's accepted never lets one side follow the other" (seed: u64) {
+  var rng = random.new(seed)
+  names: List<Text> = ["day", "night", "travel", "rest"]
+  [first, second, owed] =
+    List.filled_by(3, _ => rng.sample(names, 1 + rng.below(2))) else panic("there are three")
+  line = "between {first.join(" or ")} and {second.join(" or ")} take 1 {owed.join(" or ")}"
+  if complaint(line) == "accepted" {
+    lookup = compiler.compile(rules_of(line), names.size, [[]])
+    for one, one_name in names {
+      for other, other_name in names {
+        if first.has(one_name) and second.has(other_name) {
+          expect not model.follows(lookup, 0, [one, other])
+          expect not model.follows(lookup, 0, [other, one])
+        }
+      }
+    }
+  }
+
+  if names.first_where(name => first.has(name) and second.has(name)) is some(name) {
+    expect complaint(line) == "3: {name} is on both sides"
+  } else if not owed.any(name => first.has(name) or second.has(name)) {
+    expect complaint(line) == "accepted"
+  }
 }
 
 test "case, comments, a byte-order mark and any line ending" {
