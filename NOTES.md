@@ -13,8 +13,6 @@ SPEC.md leaves these open. Each has the answer that the program uses today.
   count again. So if a trip home was never listed, travel is still owed after a month of rest.
 - **Do debts add up?** No. If a second run ends while days are owed under the same rule, the count
   starts again at the full number. One day of rest counts toward every rule that's owed rest.
-- **What if a duty is on both sides of a `between`,** as in `between offshore and night`? Nothing is
-  owed until a run of one side ends. So day to night needs no travel, but night to day does.
 - **Is there a longest roster?** No. So a mistyped count of billions of days runs out of memory.
 
 ## Rules that must always hold
@@ -32,7 +30,8 @@ SPEC.md leaves these open. Each has the answer that the program uses today.
   It can't be `fresh`, or a word that shapes a rule, such as `after` or `or`.
 - A word processor's soft line break or page break ends a line, and so a comment. Messages number
   lines as a text editor does, without counting those.
-- A rule that holds back the very duty that it demands is refused.
+- A rule that holds back the very duty that it demands is refused. So is a `between` line with a
+  duty on both sides, and that message comes first, naming the first such duty in the `duties` line.
 - A crew member can have only one line, whatever the name's case, spacing, commas or invisible marks.
 - Whether the days before the `|` go back far enough is asked of each rule by itself, supposing that
   anything may have come before them, even a breach or a duty that isn't listed.

@@ -36,7 +36,7 @@ command line, and with 3 if its output was lost.
 | `after night take 2 rest` | When a run of nights ends, the next 2 days are rest. |
 | `after night take 2 rest before offshore` | When it ends, there's no offshore day until there have been 2 of rest. Other duties, such as travel, may come before or between them. |
 | `after 8 offshore take 7 rest before offshore` | The same, but only for a run of 8 days or more. |
-| `between offshore and rest take 1 travel` | Going either way needs at least 1 day of travel first. If a duty is on both sides, see NOTES.md. |
+| `between offshore and rest take 1 travel` | Going either way needs at least 1 day of travel first. No duty may be on both sides. |
 
 Wherever a rule names a duty, it can name a group, or several with `or`. In both kinds of file, case
 and commas don't matter, and `#` begins a comment. If someone who keeps to the rules can be left with

@@ -79,6 +79,7 @@ fn RulesFile.draw_between(self, edit rng: Rng) -> (Meaning, Text) {
   owed = some_of(edit rng, @all_duties())
   first = some_of(edit rng, @all_but(owed))
   second = some_of(edit rng, @all_but(owed))
+  if first.any(duty => second.has(duty)) { return @draw_between(edit rng) }  // It would be refused.
   sides = "{@spell(edit rng, first)} and {@spell(edit rng, second)}"
   (
     :between(Between { first, second, days, owed }),

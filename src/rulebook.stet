@@ -129,6 +129,12 @@ fn Rulebook.read_between(self, edit line: Words) -> List<Rule> {
   line.demand("take")
   days = line.days()
   owed = @read_duties(edit line)
+
+  // Nothing is owed until a run of one side ends, so such a duty could be reached for free.
+  if first.first_where(duty => second.has(duty)) is some(duty) {
+    fail line.mistake("{@duties[duty]} is on both sides")
+  }
+
   [
     @follow_up(line, FollowUp {
       run: Run { duties: first, days: 1 },
