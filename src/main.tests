@@ -380,6 +380,43 @@ test "a mistake in a roster stops the whole run" with scenarios {
   })
 }
 
+const short_runs = "duties day rest\nat most 3 day in a row"
+
+test "a member may have 10,000 days on each side of the |" with scenarios {
+  expected = """
+    Ann
+      days    written  may take
+      1       ?        rest
+      2-9999  ?        day or rest
+      10000   rest     rest
+
+    """
+  with_rules(short_runs, () => {
+    expect options("Ann: 9997 rest, 3 day | 9999 ?, rest") == CommandResult { stdout: expected }
+  })
+}
+
+test "more days than that are refused" with scenarios {
+  message = "a crew member may have up to 10,000 days"
+  with_rules(short_runs, () => {
+    expect options("Ann: fresh | 3 ?\nBen: fresh | 5000 ?, 5000 rest, day")
+      == CommandResult { exit_code: 2, stderr: "crew-rules: roster:2: {message} after the |\n" }
+    expect options("Ann: fresh | 99999999999 rest")
+      == CommandResult { exit_code: 2, stderr: "crew-rules: roster:1: {message} after the |\n" }
+    expect options("Ann: fresh, 99999999999 rest | 3 ?")
+      == CommandResult { exit_code: 2, stderr: "crew-rules: roster:1: {message} before the |\n" }
+  })
+}
+
+test "a number in a rule that's over 1,000,000 is refused" with scenarios {
+  with_rules("duties day rest\nat most {each(1_000_001, 99_999_999_999)} day in a row", () => {
+    expect run_command("table rules") == CommandResult {
+      exit_code: 2,
+      stderr: "crew-rules: rules:2: a number in a rule may be up to 1,000,000\n",
+    }
+  })
+}
+
 test "a comment ends at a soft line break, such as a word processor's" with scenarios {
   expected = """
     Ann
