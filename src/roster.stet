@@ -17,6 +17,12 @@ pub fn parse(book: Rulebook, text: Str) -> List<Member> {
   claim if succeeds { result.size == words.lines(text).size }  // No line is skipped.
   claim if succeeds {
     every member in result {
+      member.past.days.size <= 10_000 and member.slots.size <= 10_000
+    }
+  }
+
+  claim if succeeds {
+    every member in result {
       every rule in book.rules { member.past.is_enough_for(rule) }
     }
   }

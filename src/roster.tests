@@ -73,3 +73,38 @@ test "a second line is refused just if its name has the same words" (seed: u64) 
     expect answer == "accepted"
   }
 }
+
+// Writes this many days as a few stretches, of which some have no count.
+fn spread(edit rng: random.Rng, days: Int) -> Text {
+  var stretches = List<Text>(), left = days
+  while left > 0 {
+    count = if rng.chance(0.4) { 1 } else { 1 + rng.below(left) }
+    stretches.push(if count == 1 { "rest" } else { "{count} rest" })
+    left -= count
+  }
+
+  rng.shuffle(edit stretches)
+  stretches.join(", ")
+}
+
+test "each side of the | may have 10,000 days and no more, however they add up" (seed: u64) {
+  var rng = random.new(seed)
+  before = each(9_999, 10_000, 10_001)
+  after = each(9_999, 10_000, 10_001)
+  line = "Ann: fresh, {spread(edit rng, before)} | {spread(edit rng, after)}"
+  if before <= 10_000 and after <= 10_000 {
+    expect crew_of(line).map(member => (member.past.days.size, member.slots.size))
+      == [(before, after)]
+  } else {
+    side = if before > 10_000 { "before" } else { "after" }
+    expect complaint(line) == "1: a crew member may have up to 10,000 days {side} the |"
+  }
+}
+
+test "a count gets the same answer if it's too large for a rule, or to add up, or to read" {
+  count = each("1000001", "9223372036854775807", "9223372036854775808", "+99999999999999999999")
+  expect complaint("Ann: 2 rest, {count} rest |")
+    == "1: a crew member may have up to 10,000 days before the |"
+  expect complaint("Ann: fresh | 2 ?, {count} ?")
+    == "1: a crew member may have up to 10,000 days after the |"
+}

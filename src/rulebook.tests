@@ -90,6 +90,21 @@ test complaint {
   "never night"                            => `3: expected "at most", "at least", "after", "between" or "NAME means", but found "never"`
 }
 
+test "each number in each kind of rule may be up to 1,000,000, and no more" (excess: u64) {
+  rule = each(
+    "at most N day in a row",
+    "at least N day in a row",
+    "after N night take 2 rest",
+    "after night take N rest before day",
+    "between day and rest take N travel",
+  )
+
+  expect complaint(rule.replace("N", each("999999", "1000000"))) == "accepted"
+  for number in ["{i128(excess) + 1_000_001}", "1000000{excess}"] {
+    expect complaint(rule.replace("N", number)) == "3: a number in a rule may be up to 1,000,000"
+  }
+}
+
 test "a name may have digits, dashes and underscores, but no other marks" {
   expect parse("duties on-call shift_2").duties == ["on-call", "shift_2"]
   expect parse(each("duties day?", "duties a|b", "duties a:b")) fails Mistake { line: some(1), .. }
