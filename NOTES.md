@@ -13,7 +13,6 @@ SPEC.md leaves these open. Each has the answer that the program uses today.
   count again. So if a trip home was never listed, travel is still owed after a month of rest.
 - **Do debts add up?** No. If a second run ends while days are owed under the same rule, the count
   starts again at the full number. One day of rest counts toward every rule that's owed rest.
-- **Is there a longest roster?** No. So a mistyped count of billions of days runs out of memory.
 
 ## Rules that must always hold
 1. The table accepts exactly the rosters that my written rules accept.

@@ -119,7 +119,10 @@ comparing what they print with a slow, plain reading of the rules:
   work, such as the one on merging, never do stop it.
 
 ## Size
-There's no limit but memory. The example's table has 72 states, and planning a year with it for 1,000
-people takes under a second. Debts that can run side by side multiply the states: a table of 1.3
-million took 5 seconds and 1.2 GB. Blank days cost more with a large table: with 147,000 states, a
-blank year took over half a second for each person.
+A crew member may have 10,000 days in all before the `|`, and 10,000 after it. A number in a rule may
+be up to 1,000,000. More is refused. Write numbers without commas, since a comma counts as a space.
+
+Beyond that there's no limit but memory. The example's table has 72 states, and planning a year with
+it for 1,000 people takes under a second. Debts that can run side by side multiply the states: a
+table of 1.3 million took 5 seconds and 1.2 GB. Blank days cost more with a large table: with 147,000
+states, a blank year took over half a second for each person.

@@ -4,8 +4,10 @@
 import unicode
 import ./carry_over { Past }
 import ./rulebook { Rulebook }
-import ./rules { Duties }
+import ./rules { Days, Duties }
 import ./words { Line, Mistake, Words }
+
+const max_days_on_a_side = 10_000
 
 pub data Member {
   name: Text,
@@ -69,13 +71,14 @@ fn read_member(book: Rulebook, line: Line) -> Member {
 }
 
 fn read_past(book: Rulebook, take line: Words) -> Past {
+  claim if succeeds { result.days.size <= max_days_on_a_side }
   claim if succeeds {
     every rule in book.rules { result.is_enough_for(rule) }
   }
 
   var past = Past { is_from_fresh: line.accept("fresh"), days: [] }
   while line.peek() is not none {
-    days = line.days_or_one()
+    days = read_count(edit line, past.days.size, "before")
     unclear = line.expected("a single duty for each day before the |")
     if line.peek() == "?" { fail unclear }
     [duty] = book.read_name(edit line) else fail unclear
@@ -94,9 +97,11 @@ fn read_past(book: Rulebook, take line: Words) -> Past {
 }
 
 fn read_slots(book: Rulebook, take line: Words) -> List<Duties> {
+  claim if succeeds { result.size <= max_days_on_a_side }
+
   var slots = List<Duties>()
   while line.peek() is not none {
-    days = line.days_or_one()
+    days = read_count(edit line, slots.size, "after")
     slots.grow_by(
       days,
       if line.accept("?") { book.all_duties() } else { book.read_duties(edit line) },
@@ -104,4 +109,11 @@ fn read_slots(book: Rulebook, take line: Words) -> List<Duties> {
   }
 
   slots
+}
+
+// Reads how many days come next, on a side of the | that has `listed` days so far.
+fn read_count(edit line: Words, listed: Size, side: Str) -> Days {
+  if line.days_or_one() is some(days) and listed + days <= max_days_on_a_side { return days }
+  limit = max_days_on_a_side.with_commas()
+  fail line.mistake("a crew member may have up to {limit} days {side} the |")
 }

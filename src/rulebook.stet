@@ -1,6 +1,6 @@
 // Reads a rules file. README.md describes its language.
 import unicode
-import ./rules { Duties, FollowUp, Rule, Run }
+import ./rules { Duties, FollowUp, Rule, Run, max_days }
 import ./words { Line, Mistake, Words }
 
 // A rule as its writer sees it. A "between" line has a part for each direction, and others have
@@ -104,7 +104,7 @@ fn Rulebook.read_group(edit self, edit line: Words) {
 fn Rulebook.read_run_limit(self, edit line: Words) -> Rule {
   is_upper = line.accept("most")
   if not is_upper and not line.accept("least") { fail line.expected(`"most" or "least"`) }
-  days = line.days()
+  days = line.days() else fail too_large(line)
   run = Run { days, duties: @read_duties(edit line) }
   line.demand("in a row")
   if is_upper { :at_most(run) } else { :at_least(run) }
@@ -112,10 +112,10 @@ fn Rulebook.read_run_limit(self, edit line: Words) -> Rule {
 
 // after 3 night take 2 rest before offshore
 fn Rulebook.read_after(self, edit line: Words) -> Rule {
-  run_days = line.days_or_one()
+  run_days = line.days_or_one() else fail too_large(line)
   run = Run { days: run_days, duties: @read_duties(edit line) }
   line.demand("take")
-  days = line.days()
+  days = line.days() else fail too_large(line)
   owed = @read_duties(edit line)
   held_back = if line.accept("before") { @read_duties(edit line) } else { @all_but(owed) }
   @follow_up(line, FollowUp { run, days, owed, held_back })
@@ -127,7 +127,7 @@ fn Rulebook.read_between(self, edit line: Words) -> List<Rule> {
   line.demand("and")
   second = @read_duties(edit line)
   line.demand("take")
-  days = line.days()
+  days = line.days() else fail too_large(line)
   owed = @read_duties(edit line)
 
   // Nothing is owed until a run of one side ends, so such a duty could be reached for free.
@@ -149,6 +149,10 @@ fn Rulebook.read_between(self, edit line: Words) -> List<Rule> {
       held_back: first,
     }),
   ]
+}
+
+fn too_large(line: Words) -> Mistake {
+  line.mistake("a number in a rule may be up to {max_days.with_commas()}")
 }
 
 fn Rulebook.follow_up(self, line: Words, follow_up: FollowUp) -> Rule {

@@ -74,7 +74,9 @@ test "case, comments, a byte-order mark and any line ending" {
 test complaint {
   "at most 2 nights in a row"              => `3: expected one of day, night, travel, rest, offshore, but found "nights"`
   "at most 0 night in a row"               => `3: expected at least 1 day, but found "0"`
-  "at most 99999999999999999999 day"       => `3: expected a number of days, but found "99999999999999999999"`
+  "at most 99999999999999999999 day"       => "3: a number in a rule may be up to 1,000,000"
+  "at most -99999999999999999999 day"      => `3: expected a number of days, but found "-99999999999999999999"`
+  "at most 99999999999999999999x day"      => `3: expected a number of days, but found "99999999999999999999x"`
   "at most 2 night"                        => `3: expected "in a row", but nothing follows`
   "at most 2 night in a row or so"         => `3: expected the end of the line, but found "or"`
   "at best 2 night in a row"               => `3: expected "most" or "least", but found "best"`

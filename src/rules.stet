@@ -6,7 +6,9 @@ pub type Duty = Size
 // The duties that one part of a rule is about, such as "day or night".
 pub type Duties = List<Duty>
 
-pub type Days = Int where it >= 1
+pub const max_days = 1_000_000
+
+pub type Days = Int where 1 <= it <= max_days
 
 // So many days in a row, each with one of these duties.
 pub data Run { duties: Duties, days: Days }

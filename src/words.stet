@@ -58,15 +58,21 @@ pub fn Words.demand_end(self) {
   if @peek() is not none { fail @expected("the end of the line") }
 }
 
-pub fn Words.days(edit self) -> Days {
-  number = @peek()?.to_int() else fail @expected("a number of days")
-  days = Days.of(number) else fail @expected("at least 1 day")
+// Returns none if the number is too large for Days, since rules and rosters word that differently.
+pub fn Words.days(edit self) -> Days? {
+  word = @peek() else ""
+  number = word.parse_int() catch problem {
+    if problem is not :malformed and not word.starts_with("-") { return none }
+    fail @expected("a number of days")
+  }
+
+  if number < 1 { fail @expected("at least 1 day") }
   @skip()
-  days
+  Days.of(number)
 }
 
 // Reads a number of days that may be left out, and then means 1.
-pub fn Words.days_or_one(edit self) -> Days {
+pub fn Words.days_or_one(edit self) -> Days? {
   is_number = @peek()?.get(0) is some('0'..='9' | '-' | '+')
   if is_number { @days() } else { 1 }
 }

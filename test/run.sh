@@ -28,6 +28,12 @@ echo 'Ann: fresh | 365 ?' > far.roster
 expect_exit 0 options far.rules far.roster
 expect_lines 1 '^  Days 1-365: work leads to a dead end after the roster$'
 
+# The largest number in a rule, and the most days on each side of the |.
+printf 'duties work rest\nat most 1000000 work in a row\n' > limit.rules
+echo 'Ann: rest, 9999 work | 10000 ?' > limit.roster
+expect_exit 0 options limit.rules limit.roster
+expect_lines 1 '^  1-10000  *?  *work or rest$'
+
 # Debts that run side by side multiply: each of these three can have 1 to 30 days left, or none.
 cat > wide.rules <<'RULES'
 duties a b c pay-a pay-b pay-c
