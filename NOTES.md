@@ -1,18 +1,7 @@
 # Notes
 
 ## Open questions
-SPEC.md leaves these open. Each has the answer that the program uses today.
-
-- **May a roster end while rest is still owed?** Yes. The debt passes to the next roster, which is
-  how rest comes to be owed at a start. A run that's still short of its `at least` passes on too.
-- **How does the coordinator say what's owed at the start?** She lists the days that came before,
-  and the program works it out. She can't type a debt, or a state's number, which would mean
-  something else as soon as a rule changed.
-- **What if those earlier days broke a rule,** as when weather keeps someone offshore? The breach is
-  reported and the roster is still planned. A breach cancels no debt, though a new run starts its
-  count again. So if a trip home was never listed, travel is still owed after a month of rest.
-- **Do debts add up?** No. If a second run ends while days are owed under the same rule, the count
-  starts again at the full number. One day of rest counts toward every rule that's owed rest.
+There are none.
 
 ## Rules that must always hold
 1. The table accepts exactly the rosters that my written rules accept.
@@ -25,6 +14,14 @@ SPEC.md leaves these open. Each has the answer that the program uses today.
    can be carried on for ever within the rules. The "Every way" line stands for all of them.
 
 ## Other rules that a user would notice
+- A roster may end with rest owed, or with a run that's still short of its `at least`. That passes to
+  the next roster.
+- Debts come from the listed past. The coordinator can't type a debt, or a state's number.
+- Debts don't add up. If a second run ends while days are owed under the same rule, the count starts
+  again at the full number. One day of rest counts toward every rule that's owed rest.
+- If the listed past broke a rule, the breach is reported and the roster is still planned. A breach
+  cancels no debt, and none lapses with time. So if a trip home was never listed, travel is still
+  owed after a month of rest.
 - A name begins with a letter, goes on with letters, digits, - or _, and is printed in lower case.
   It can't be `fresh`, or a word that shapes a rule, such as `after` or `or`.
 - A word processor's soft line break or page break ends a line, and so a comment. Messages number
