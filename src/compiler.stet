@@ -42,10 +42,10 @@ fn without_rules(duty_count: Size, pasts: [List<Duty>]) -> Table {
     starts: List.filled(pasts.size, 0),
   }
 
-  prove every roster: List<Duty> {
-    lookup.accepts(0, roster) == every duty in roster { duty < duty_count }
+  prove every roster: AnyRoster {
+    lookup.accepts(0, roster.days) == every duty in roster.days { duty < duty_count }
   } by {
-    walk_stays_put(lookup, roster, roster.size)
+    walk_stays_put(lookup, roster.days, roster.days.size)
   }
 
   spec no_days = AnyRoster { days: [] }

@@ -95,8 +95,8 @@ pub spec fn Table.is_smallest(self) -> Bool {
 // From each start, the table accepts exactly the rosters that the rules accept after that past.
 pub spec fn Table.is_exact(self, rules: [Rule], duty_count: Int, pasts: [List<Duty>]) -> Bool {
   @starts.size == pasts.size and every index in 0..pasts.size {
-    every roster: List<Duty> {
-      @accepts(@starts[index], roster) == permits(rules, duty_count, pasts[index], roster)
+    every roster: AnyRoster {
+      @accepts(@starts[index], roster.days) == permits(rules, duty_count, pasts[index], roster.days)
     }
   }
 }

@@ -12,8 +12,9 @@ pub fn minimize(full: Table) -> Table {
   claim if full.has_no_unused_state() { result.has_no_unused_state() }
   claim result.starts.size == full.starts.size
   claim every index in 0..full.starts.size {
-    every roster: List<Duty> {
-      result.accepts(result.starts[index], roster) == full.accepts(full.starts[index], roster)
+    every roster: AnyRoster {
+      result.accepts(result.starts[index], roster.days)
+        == full.accepts(full.starts[index], roster.days)
     }
   }
 
@@ -27,11 +28,12 @@ pub fn minimize(full: Table) -> Table {
   // The grouping isn't proved, so its answer is checked.
   if not is_faithful(full, merged, merged_as) { panic("states with different choices were merged") }
   prove every index in 0..full.starts.size {
-    every roster: List<Duty> {
-      merged.accepts(merged.starts[index], roster) == full.accepts(full.starts[index], roster)
+    every roster: AnyRoster {
+      merged.accepts(merged.starts[index], roster.days)
+        == full.accepts(full.starts[index], roster.days)
     }
   } by {
-    walks_agree(full, merged, merged_as, full.starts[index], roster, roster.size)
+    walks_agree(full, merged, merged_as, full.starts[index], roster.days, roster.days.size)
   }
 
   proof futures_are_distinct(full, merged, merged_as, first_members)

@@ -88,11 +88,12 @@ pub spec fn adds_rule(lookup: Table, rule: Rule, pasts: [List<Duty>], combined: 
   combined.starts.size == pasts.size
     and lookup.starts.size == pasts.size
     and every index in 0..pasts.size {
-      every roster: List<Duty> {
-        combined.accepts(combined.starts[index], roster)
-          == (lookup.accepts(lookup.starts[index], roster) and every day in 0..roster.size {
-            not breaks(rule, pasts[index] + roster, pasts[index].size + day)
-          })
+      every roster: AnyRoster {
+        combined.accepts(combined.starts[index], roster.days)
+          == (lookup.accepts(lookup.starts[index], roster.days)
+            and every day in 0..roster.days.size {
+              not breaks(rule, pasts[index] + roster.days, pasts[index].size + day)
+            })
       }
     }
 }

@@ -89,10 +89,10 @@ proof fn product_is_exact(
   claim adds_rule(lookup, rule, pasts, combined)
 
   prove every index in 0..pasts.size {
-    every roster: List<Duty> {
-      combined.accepts(combined.starts[index], roster)
-        == (lookup.accepts(lookup.starts[index], roster) and every day in 0..roster.size {
-          not breaks(rule, pasts[index] + roster, pasts[index].size + day)
+    every roster: AnyRoster {
+      combined.accepts(combined.starts[index], roster.days)
+        == (lookup.accepts(lookup.starts[index], roster.days) and every day in 0..roster.days.size {
+          not breaks(rule, pasts[index] + roster.days, pasts[index].size + day)
         })
     }
   } by {
@@ -103,8 +103,8 @@ proof fn product_is_exact(
       combined,
       combined.starts[index],
       pasts[index],
-      roster,
-      roster.size,
+      roster.days,
+      roster.days.size,
     )
   }
 }
