@@ -98,6 +98,9 @@ the days themselves and without counters.
   proved outright, and the rest relies on the check above.
 - **A duty is offered for a day if, and only if, the whole roster can be completed with it.** When
   days are joined into lines, each is in just one, with what was written and offered for that day.
+- **A duty is named as leading to a dead end if, and only if, it's offered and no completion with it
+  can be carried on for ever,** that is, for any number of days within the rules. The "Every way"
+  line takes their place just if no completion can. This also holds after an earlier breach.
 - **A roster is called impossible only if it is,** and the day that's named is the first that fails.
   The lines that are blamed are enough to make that day fail, and none of them could be left out.
   A different set of lines might be shorter.
@@ -112,9 +115,10 @@ the days themselves and without counters.
 These are only tested, mostly by running both commands on random files with three to six duties, and
 comparing what they print with a slow, plain reading of the rules:
 - Reading the two files, which includes finding where lines and comments end, turning a `between`
-  line into its two directions, and refusing a line that isn't understood or repeats a name.
+  line into its two directions, and refusing a line that isn't understood, repeats a name, has a
+  duty on both sides or is over a limit.
 - Passing what was read to the proved code, the wording and layout of its answers, and exit codes.
-- Earlier breaches, dead ends, and the table's "first reached by" column.
+- Earlier breaches, the two warnings on standard error, and the table's "first reached by" column.
 - That a past which goes back far enough is accepted, and that the program's checks on its own
   work, such as the one on merging, never do stop it.
 

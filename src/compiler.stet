@@ -7,7 +7,7 @@ import ./rules { Duty, Rule }
 // Each of `pasts` is the days that someone has had since they were fresh, and gets a start state.
 pub fn compile(rules: [Rule], duty_count: Size, pasts: [List<Duty>]) -> Table {
   require not pasts.is_empty()
-  claim result.is_exact(rules, duty_count, pasts)
+  claim result.is_exact(rules, duty_count, pasts) and result.is_closed()
   claim result.has_distinct_futures() and result.is_smallest()
 
   // States are merged after each rule, since rules that share a debt can have millions of
@@ -33,7 +33,7 @@ fn leeway(rule: Rule, duty_count: Size) -> Int {
 // Returns the table that allows every duty on every day.
 fn without_rules(duty_count: Size, pasts: [List<Duty>]) -> Table {
   require not pasts.is_empty()
-  claim result.is_exact([], duty_count, pasts)
+  claim result.is_exact([], duty_count, pasts) and result.is_closed()
   claim result.has_distinct_futures() and result.has_no_unused_state()
 
   lookup = Table {

@@ -23,23 +23,23 @@ pub spec fn is_solvable(lookup: Table, start: State, slots: [Duties]) -> Bool {
   any roster: List<Duty> { solves(lookup, start, slots, roster) }
 }
 
-// `slots` has the duties that each day could be given: one if it's decided, and all if it's blank.
-pub fn complete(lookup: Table, start: State, slots: [Duties]) -> Outcome {
-  claim (result is :offers(_)) == is_solvable(lookup, start, slots)
-  claim if result is :stuck(day) {
-    day < slots.size
+pub spec fn is_outcome(lookup: Table, start: State, slots: [Duties], outcome: Outcome) -> Bool {
+  (outcome is :offers(_)) == is_solvable(lookup, start, slots) and match outcome {
+    :stuck(day) => day < slots.size
       and is_solvable(lookup, start, slots[..day])
       and not is_solvable(lookup, start, slots[..day + 1])
-  }
-
-  claim if result is :offers(offers) {
-    offers.size == slots.size and every day in 0..slots.size {
+    :offers(offers) => offers.size == slots.size and every day in 0..slots.size {
       every duty: Duty {
         offers[day].has(duty)
           == any roster: List<Duty> { solves(lookup, start, slots, roster) and roster[day] == duty }
       }
     }
   }
+}
+
+// `slots` has the duties that each day could be given: one if it's decided, and all if it's blank.
+pub fn complete(lookup: Table, start: State, slots: [Duties]) -> Outcome {
+  claim is_outcome(lookup, start, slots, result)
 
   mornings = reached_mornings(lookup, start, slots)
   if mornings.size <= slots.size { return :stuck(mornings.size - 1) }

@@ -54,6 +54,18 @@ pub spec fn Table.accepts(self, start: State, roster: [Duty]) -> Bool {
 // Unlike a List in code, this can be any length, so another day can always be added.
 pub spec data AnyRoster { days: List<Duty> }
 
+// A number of days, with no limit.
+pub spec data Horizon { days: Int }
+
+// At least this many days can be filled from the state.
+pub spec fn Table.lasts(self, state: State, days: Int) -> Bool {
+  any later: AnyRoster { later.days.size >= days and @accepts(state, later.days) }
+}
+
+pub spec fn Table.is_endless(self, state: State) -> Bool {
+  every horizon: Horizon { @lasts(state, horizon.days) }
+}
+
 // This table's `state` accepts the same rosters as the other table's `other_state`.
 pub spec fn Table.has_same_future(self, state: State, other: Table, other_state: State) -> Bool {
   every roster: AnyRoster {

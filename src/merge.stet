@@ -8,7 +8,7 @@ part proofs/merge
 // Returns the smallest table that accepts the same rosters from each start.
 pub fn minimize(full: Table) -> Table {
   proved require full.is_closed()
-  claim result.has_distinct_futures()
+  claim result.is_closed() and result.has_distinct_futures()
   claim if full.has_no_unused_state() { result.has_no_unused_state() }
   claim result.starts.size == full.starts.size
   claim every index in 0..full.starts.size {

@@ -3,7 +3,7 @@ import ./compiler
 import ./completion { Outcome }
 import ./counter
 import ./dead_ends { DeadEnds }
-import ./lookup { Table }
+import ./lookup { AnyRoster, Horizon, State, Table, walk_joined }
 import ./roster { Member }
 import ./rulebook { WrittenRule, parts_of }
 import ./rules { Duty, Rule, permits }
@@ -53,34 +53,97 @@ pub spec fn is_right(rules: [Rule], duty_count: Int, member: Member, outcome: Ou
   }
 }
 
+// After the roster, the rules allow a way to fill at least this many more days.
+pub spec fn can_go_on(
+  rules: [Rule],
+  duty_count: Int,
+  past: [Duty],
+  roster: [Duty],
+  days: Int,
+) -> Bool {
+  any later: AnyRoster {
+    later.days.size >= days and permits(rules, duty_count, past, roster + later.days)
+  }
+}
+
+// The roster is a completion that can be carried on for ever within the rules.
+pub spec fn has_no_dead_end(
+  rules: [Rule],
+  duty_count: Int,
+  member: Member,
+  roster: [Duty],
+) -> Bool {
+  completes(rules, duty_count, member, roster) and every horizon: Horizon {
+    can_go_on(rules, duty_count, member.past.days, roster, horizon.days)
+  }
+}
+
+// "Every way" is told just if no completion can be carried on for ever. Otherwise a duty is named
+// for a day just if it's offered there, and no completion with it can.
+pub spec fn tells_dead_ends(
+  rules: [Rule],
+  duty_count: Int,
+  member: Member,
+  outcome: Outcome,
+  told: DeadEnds,
+) -> Bool {
+  match told {
+    :every_way => every roster: List<Duty> {
+      not has_no_dead_end(rules, duty_count, member, roster)
+    }
+    :by_day(named) => (any roster: List<Duty> {
+      has_no_dead_end(rules, duty_count, member, roster)
+    })
+      and outcome is :offers(offers)
+      and named.size == offers.size
+      and every day in 0..offers.size {
+        every duty: Duty {
+          named[day].has(duty)
+            == (offers[day].has(duty) and not any roster: List<Duty> {
+              has_no_dead_end(rules, duty_count, member, roster) and roster[day] == duty
+            })
+        }
+      }
+  }
+}
+
 pub fn plan(rules: [Rule], duty_count: Size, crew: [Member]) -> Plan {
-  claim result.outcomes.size == crew.size
+  claim result.outcomes.size == crew.size and result.dead_ends.size == crew.size
   claim every index, member in crew { is_right(rules, duty_count, member, result.outcomes[index]) }
+  claim every index, member in crew {
+    tells_dead_ends(rules, duty_count, member, result.outcomes[index], result.dead_ends[index])
+  }
 
   var pasts: List<List<Duty>> = [[]]
   pasts.append(crew.map(member => member.past.days))
   lookup = compiler.compile(rules, duty_count, pasts)
-  var outcomes = List<Outcome>()
+  pruning = dead_ends.pruned(lookup)
+  var outcomes = List<Outcome>(), told = List<DeadEnds>()
   for index, member in crew {
     invariant outcomes.size == index
       and every done in 0..index { is_right(rules, duty_count, crew[done], outcomes[done]) }
+    invariant told.size == index and every done in 0..index {
+      tells_dead_ends(rules, duty_count, crew[done], outcomes[done], told[done])
+    }
 
+    start = lookup.starts[index + 1]
     prove every roster: List<Duty> {
-      completion.solves(lookup, lookup.starts[index + 1], member.slots, roster)
+      completion.solves(lookup, start, member.slots, roster)
         == completes(rules, duty_count, member, roster)
     }
 
-    outcomes.push(completion.complete(lookup, lookup.starts[index + 1], member.slots))
+    prove every roster: List<Duty> {
+      dead_ends.escapes(lookup, start, member.slots, roster)
+        == has_no_dead_end(rules, duty_count, member, roster)
+    } by {
+      escapes_are_exact(rules, duty_count, member, lookup, start, roster)
+    }
+
+    outcomes.push(completion.complete(lookup, start, member.slots))
+    told.push(dead_ends.find(lookup, pruning, start, member.slots, outcomes[index]))
   }
 
-  Plan { lookup, outcomes, dead_ends: find_dead_ends(lookup, crew, outcomes) }
-}
-
-fn find_dead_ends(lookup: Table, crew: [Member], outcomes: [Outcome]) -> List<DeadEnds> {
-  safe = dead_ends.pruned(lookup)
-  List.filled_by(crew.size, index => {
-    dead_ends.find(safe, lookup.starts[index + 1], crew[index].slots, outcomes[index])
-  })
+  Plan { lookup, outcomes, dead_ends: told }
 }
 
 // For a member who's stuck on `day`, returns some rules that are enough to cause that, and none of

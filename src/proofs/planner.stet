@@ -53,3 +53,38 @@ proof fn others_stay_needed(
     )
   }
 }
+
+// A roster ends in an endless state of an exact table just if the rules let it go on for ever.
+proof fn escapes_are_exact(
+  rules: [Rule],
+  duty_count: Int,
+  member: Member,
+  lookup: Table,
+  start: State,
+  roster: [Duty],
+) {
+  require every any_roster: AnyRoster {
+    lookup.accepts(start, any_roster.days)
+      == permits(rules, duty_count, member.past.days, any_roster.days)
+  }
+
+  claim dead_ends.escapes(lookup, start, member.slots, roster)
+    == has_no_dead_end(rules, duty_count, member, roster)
+
+  planned = AnyRoster { days: roster }
+  prove lookup.accepts(start, planned.days) == permits(rules, duty_count, member.past.days, roster)
+  end = lookup.walk(start, roster, roster.size) else return
+  prove every later: AnyRoster {
+    lookup.accepts(end, later.days)
+      == permits(rules, duty_count, member.past.days, roster + later.days)
+  } by {
+    whole = AnyRoster { days: roster + later.days }
+    walk_joined(lookup, start, roster, later.days, later.days.size)
+    prove lookup.accepts(start, whole.days) == lookup.accepts(end, later.days)
+  }
+
+  prove every horizon: Horizon {
+    lookup.lasts(end, horizon.days)
+      == can_go_on(rules, duty_count, member.past.days, roster, horizon.days)
+  }
+}
