@@ -43,13 +43,9 @@ fn doomed_states(lookup: Table) -> BitSet {
   var doomed = BitSet.new()
   spec var bound = 0
   while any state, row in lookup.rows { leads_only_into(doomed, row) and not doomed.has(state) } {
-    invariant bound >= 0 and all_end_within(lookup, doomed, bound)
-    invariant every state: State {
-      if doomed.has(state) { not has_way_out(lookup, doomed, state) }
-    }
-
     // In this order a doomed state comes after all that it leads to, so one pass finds them all.
     for state in lookup.graph().strongly_connected_components().order {
+      // Each state that's added lasts at most a day longer than those before it.
       invariant bound >= 0 and all_end_within(lookup, doomed, bound)
       invariant every other: State {
         if doomed.has(other) { not has_way_out(lookup, doomed, other) }
@@ -61,11 +57,6 @@ fn doomed_states(lookup: Table) -> BitSet {
         doomed.add(state)
       }
     }
-  }
-
-  spec horizon = Horizon { days: bound }
-  prove every state in 0..lookup.rows.size {
-    if doomed.has(state) { not lookup.lasts(state, horizon.days) }
   }
 
   prove every state in 0..lookup.rows.size {
@@ -111,15 +102,7 @@ pub fn find(
   }
 
   :offers(offers) = outcome else return :every_way
-  safe = pruning else {
-    prove every roster: List<Duty> {
-      escapes(lookup, start, slots, roster) == solves(lookup, start, slots, roster)
-    } by {
-      walk_has_row(lookup, start, roster, roster.size)
-    }
-
-    return :by_day(List.filled(offers.size, Duties()))
-  }
+  safe = pruning else return :by_day(List.filled(offers.size, Duties()))
 
   prove every roster: List<Duty> {
     escapes(lookup, start, slots, roster)

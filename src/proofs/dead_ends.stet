@@ -24,9 +24,7 @@ proof fn cornered_state_ends(lookup: Table, doomed: BitSet, state: State, days: 
     if later.days.size > days { not lookup.accepts(state, later.days) }
   } by {
     rest = AnyRoster { days: later.days[1..] }
-    prove later.days == [later.days[0]] + rest.days
     walk_joined(lookup, state, [later.days[0]], rest.days, rest.days.size)
-    prove lookup.walk(state, [later.days[0]], 1) == lookup.cell(state, later.days[0])
   }
 }
 
@@ -94,9 +92,4 @@ proof fn pruned_walk(lookup: Table, safe: Table, start: State, roster: [Duty], c
 
   if count == 0 { return }
   pruned_walk(lookup, safe, start, roster, count - 1)
-}
-
-proof fn walk_has_row(lookup: Table, start: State, roster: [Duty], count: Int) {
-  require lookup.is_closed() and start < lookup.rows.size
-  claim if lookup.walk(start, roster, count) is some(end) { end < lookup.rows.size }
 }

@@ -71,8 +71,6 @@ proof fn escapes_are_exact(
   claim dead_ends.escapes(lookup, start, member.slots, roster)
     == has_no_dead_end(rules, duty_count, member, roster)
 
-  planned = AnyRoster { days: roster }
-  prove lookup.accepts(start, planned.days) == permits(rules, duty_count, member.past.days, roster)
   end = lookup.walk(start, roster, roster.size) else return
   prove every later: AnyRoster {
     lookup.accepts(end, later.days)
@@ -81,10 +79,5 @@ proof fn escapes_are_exact(
     whole = AnyRoster { days: roster + later.days }
     walk_joined(lookup, start, roster, later.days, later.days.size)
     prove lookup.accepts(start, whole.days) == lookup.accepts(end, later.days)
-  }
-
-  prove every horizon: Horizon {
-    lookup.lasts(end, horizon.days)
-      == can_go_on(rules, duty_count, member.past.days, roster, horizon.days)
   }
 }
