@@ -14,8 +14,8 @@ There are none.
    can be carried on for ever within the rules. The "Every way" line stands for all of them.
 
 ## Other rules that a user would notice
-- A roster may end with rest owed, or with a run that's still short of its `at least`. That passes to
-  the next roster.
+- A roster may end with rest owed, or with a run that's still short of its `at least`. That passes
+  to the next roster.
 - Debts come from the listed past. The coordinator can't type a debt, or a state's number.
 - Debts don't add up. If a second run ends while days are owed under the same rule, the count starts
   again at the full number. One day of rest counts toward every rule that's owed rest.

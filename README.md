@@ -40,8 +40,8 @@ command line, and with 3 if its output was lost.
 
 Wherever a rule names a duty, it can name a group, or several with `or`. In both kinds of file, case
 and commas don't matter, and `#` begins a comment. If someone who keeps to the rules can be left with
-no duty at all, both commands warn you and show how. Otherwise, if they can reach a point after which
-some duty can never be taken, both warn of the first such row of the table:
+no duty at all, both commands warn you and show how. Otherwise, if they can reach a point after
+which some duty can never be taken, both warn of the first such row of the table:
 
     warning: the rules never again allow day or travel or rest after: fresh, 1 night
 
@@ -123,10 +123,11 @@ comparing what they print with a slow, plain reading of the rules:
   work, such as the one on merging, never do stop it.
 
 ## Size
-A crew member may have 10,000 days in all before the `|`, and 10,000 after it. A number in a rule may
-be up to 1,000,000. More is refused. Write numbers without commas, since a comma counts as a space.
+A crew member may have 10,000 days in all before the `|`, and 10,000 after it. A number in a rule
+may be up to 1,000,000. More is refused. Write numbers without commas, which count as spaces.
 
 Beyond that there's no limit but memory. The example's table has 72 states, and planning a year with
 it for 1,000 people takes under a second. Debts that can run side by side multiply the states: a
-table of 1.3 million took 5 seconds and 1.2 GB. Blank days cost more with a large table: with 147,000
-states, a blank year took over half a second for each person.
+table of 1.3 million took 5 seconds and 1.2 GB. Blank days cost more with a large table: with
+147,000 states, a blank year took over half a second for each person. If the table has a dead end,
+each roster is worked through twice.
