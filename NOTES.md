@@ -12,6 +12,10 @@ There are none.
 6. A line that the program doesn't understand is refused, and never skipped.
 7. I'm told that a duty leads to a dead end if, and only if, it's offered and no completion with it
    can be carried on for ever within the rules. The "Every way" line stands for all of them.
+8. Every line that `fill` fills keeps what I wrote and obeys my rules, including what's owed at the
+   start. It leads to a dead end only if every completion does.
+9. `fill` tells me of every shortage, and of no false one.
+10. No one person could be filled another way, within rule 8, to leave fewer places short.
 
 ## Other rules that a user would notice
 - A roster may end with rest owed, or with a run that's still short of its `at least`. That passes
@@ -19,9 +23,9 @@ There are none.
 - Debts come from the listed past. The coordinator can't type a debt, or a state's number.
 - Debts don't add up. If a second run ends while days are owed under the same rule, the count starts
   again at the full number. One day of rest counts toward every rule that's owed rest.
-- If the listed past broke a rule, the breach is reported and the roster is still planned. A breach
-  cancels no debt, and none lapses with time. So if a trip home was never listed, travel is still
-  owed after a month of rest.
+- If the listed past broke a rule, the roster is still planned or filled, and only `options` reports
+  the breach. A breach cancels no debt, and none lapses with time. So if a trip home was never
+  listed, travel is still owed after a month of rest.
 - A name begins with a letter, goes on with letters, digits, - or _, and is printed in lower case.
   It can't be `fresh`, or a word that shapes a rule, such as `after` or `or`.
 - A word processor's soft line break or page break ends a line, and so a comment. Messages number
@@ -39,7 +43,13 @@ There are none.
 - Only the latest earlier breach of each rule is reported, and it doesn't change the exit code.
 - A dead end after the roster doesn't change the offers or the exit code. Days in a row that name
   the same duties for it share a line, even if they were written differently.
-- The warnings are about the rules alone, so both commands print the same, whoever is planned. They
+- The warnings are about the rules alone, so every command prints the same, whoever is planned. They
   leave out what only a breach reaches, and don't change the exit code.
 - If separate sets of rules each make a roster impossible, only one set is named. Later lines are
   left out first.
+- Needs don't add up. If one is written twice, the same people meet both, but each is listed, and
+  each counts its own places short.
+- The days after `on` are counted from 1, and are written in digits with no spaces, as in `8-14`. A
+  day in nobody's roster is reported only once every line has been read. The days of someone who
+  can't be completed still count as a roster, there and for the longest one.
+- `fill` prints a name as `options` does, with U+FFFD in place of a control character, even a tab.
