@@ -6,7 +6,7 @@ import ./compiler
 import ./lookup { Table }
 import ./options_report
 import ./planner
-import ./roster { Member }
+import ./roster { RosterFile }
 import ./rulebook { Rulebook }
 import ./table_report
 import ./words { Mistake }
@@ -34,7 +34,7 @@ fn read_rules(file: cli.File) -> Rulebook {
   rulebook.parse(text) catch mistake { fail located(file, mistake) }
 }
 
-fn read_crew(book: Rulebook, file: cli.File) -> List<Member> {
+fn read_roster(book: Rulebook, file: cli.File) -> RosterFile {
   text = read(file)
   roster.parse(book, text) catch mistake { fail located(file, mistake) }
 }
@@ -58,7 +58,7 @@ fn print_table(rules_file: cli.File) -> u8 {
 // Returns 1 if anyone's roster can't be completed.
 fn print_options(rules_file: cli.File, roster_file: cli.File) -> u8 {
   book = read_rules(rules_file)
-  crew = read_crew(book, roster_file)
+  crew = read_roster(book, roster_file).crew
   plan = planner.plan(book.rules, book.duties.size, crew)
   reports = List.filled_by(crew.size, index => {
     options_report.text(book, crew[index], plan.outcomes[index], plan.dead_ends[index])

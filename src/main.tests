@@ -408,6 +408,20 @@ test "more days than that are refused" with scenarios {
   })
 }
 
+test "options accepts need and prefer lines, and answers as it does without them" with scenarios {
+  expected = """
+    Anil
+      days  written  may take
+      1     ?        rest
+      2-3   ?        day or rest
+
+    """
+  with_rules(short_runs, () => {
+    expect options(each("", "need 5 day on 2\n", "prefer day\n") + "Anil: fresh, 3 day | 3 ?\n")
+      == CommandResult { stdout: expected }
+  })
+}
+
 test "a number in a rule that's over 1,000,000 is refused" with scenarios {
   with_rules("duties day rest\nat most {each(1_000_001, 99_999_999_999)} day in a row", () => {
     expect run_command("table rules") == CommandResult {

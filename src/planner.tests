@@ -7,7 +7,7 @@ import ./words { Line }
 // Returns the numbers of the lines that are blamed. The rules begin on line 2.
 fn blamed_lines(rule_lines: [Str], days: Str) -> List<Int> {
   book = rulebook.parse("duties day night travel rest\n" + rule_lines.join("\n"))
-  crew = roster.parse(book, "Ann: {days}")
+  crew = roster.parse(book, "Ann: {days}").crew
   :stuck(day) = plan(book.rules, book.duties.size, crew).outcomes[0] else return []
   rules_to_blame(book.written, book.duties.size, crew[0], day).map(rule => rule.line.number)
 }

@@ -1,8 +1,11 @@
-// Reads a roster file, which has a line for each crew member:
+// Reads a roster file, which has a line for each crew member, and may say how to fill it:
 //
+//     prefer rest
+//     need 1 day or night on 8-14
 //     Anil: 7 rest, travel, 3 night | 4 ?, travel, 2 rest
 import unicode
 import ./carry_over { Past }
+import ./manning { DayRange, Need, People, max_people }
 import ./rulebook { Rulebook }
 import ./rules { Days, Duties }
 import ./words { Line, Mistake, Words }
@@ -15,37 +18,102 @@ pub data Member {
   slots: List<Duties>,  // The duties that each day of the roster could be given.
 }
 
-pub fn parse(book: Rulebook, text: Str) -> List<Member> {
-  claim if succeeds { result.size == words.lines(text).size }  // No line is skipped.
+pub data RosterFile {
+  crew: List<Member>,
+  needs: List<Need>,
+  preferred: Duties?,  // What spare people take.
+}
+
+// Returns how many days the longest roster has.
+pub fn longest(crew: [Member]) -> Size { crew.map(member => member.slots.size).max() else 0 }
+
+pub fn parse(book: Rulebook, text: Str) -> RosterFile {
+  // No line is skipped.
   claim if succeeds {
-    every member in result {
+    result.crew.size + result.needs.size + Int(result.preferred is not none)
+      == words.lines(text).size
+  }
+
+  claim if succeeds {
+    every member in result.crew {
       member.past.days.size <= 10_000 and member.slots.size <= 10_000
     }
   }
 
   claim if succeeds {
-    every member in result {
+    every member in result.crew {
       every rule in book.rules { member.past.is_enough_for(rule) }
     }
   }
 
   var crew = List<Member>(), names = Set<Text>()
+  var needs = List<Need>(), need_lines = List<Int>(), preferred: Duties? = none
   for line in words.lines(text) {
-    member = read_member(book, line)
+    if line.text.has(':') {
+      member = read_member(book, line)
 
-    // A second line would start from its own past, and could drop what the first one leaves owed.
-    if not names.add(name_key(member.name)) {
-      fail Mistake { line: line.number, message: "{member.name} already has a line" }
+      // A second line would start from its own past, and could drop what the first one leaves owed.
+      if not names.add(name_key(member.name)) {
+        fail Mistake { line: line.number, message: "{member.name} already has a line" }
+      }
+
+      crew.push(member)
+      continue
     }
 
-    crew.push(member)
+    var words_left = Words(line.number, line.text)
+    if words_left.accept("need") {
+      needs.push(read_need(book, edit words_left))
+      need_lines.push(line.number)
+    } else if words_left.accept("prefer") {
+      if preferred is not none { fail words_left.mistake(`there's already a "prefer" line`) }
+      preferred = book.read_duties(edit words_left)
+    } else {
+      fail wrong_shape(line)
+    }
+
+    words_left.demand_end()
+  }
+
+  day_count = longest(crew)
+  for index, need in needs {
+    if need.on is some(days) and days.end > day_count {
+      day = max(days.first, day_count) + 1
+      fail Mistake { line: need_lines[index], message: "day {day} is in nobody's roster" }
+    }
   }
 
   if crew.is_empty() {
     fail Mistake { line: none, message: "there's nobody on the roster" }
   }
 
-  crew
+  RosterFile { crew, needs, preferred }
+}
+
+// need 1 day or night on 8-14
+fn read_need(book: Rulebook, edit line: Words) -> Need {
+  unclear = line.expected("a number of people from 1 to {max_people.with_commas()}")
+  number = line.peek()?.to_int() else fail unclear
+  people = People.of(number) else fail unclear
+  line.skip()
+  duties = book.read_duties(edit line)
+  Need { people, duties, on: if line.accept("on") { read_range(edit line) } else { none } }
+}
+
+fn read_range(edit line: Words) -> DayRange {
+  limit = max_days_on_a_side.with_commas()
+  unclear = line.expected("a day from 1 to {limit}, or a range such as 8-14")
+  (from, to) = (line.peek() else "").cut('-')
+  first = day_number(from) else fail unclear
+  last = day_number(to else from) else fail unclear
+  if last < first { fail line.mistake("the range {first}-{last} goes backward") }
+  line.skip()
+  DayRange { first: first - 1, end: last }
+}
+
+fn day_number(digits: Str) -> Int? {
+  day = try digits.parse_digits(10)
+  if 1 <= day <= max_days_on_a_side { day } else { none }
 }
 
 // Two names are the same if they have the same words, whatever their case.
@@ -54,15 +122,14 @@ fn name_key(name: Str) -> Text {
   unicode.name_key(unicode.words(visible.replace(",", " ")).join(" "))
 }
 
-fn read_member(book: Rulebook, line: Line) -> Member {
-  wrong_shape = Mistake {
-    line: line.number,
-    message: `expected "NAME: DAYS BEFORE | DAYS TO PLAN"`,
-  }
+fn wrong_shape(line: Line) -> Mistake {
+  Mistake { line: line.number, message: `expected "NAME: DAYS BEFORE | DAYS TO PLAN"` }
+}
 
-  (name, some(days)) = line.text.cut(':') else fail wrong_shape
-  (before, some(planned)) = days.cut('|') else fail wrong_shape
-  if name.is_empty() { fail wrong_shape }
+fn read_member(book: Rulebook, line: Line) -> Member {
+  (name, some(days)) = line.text.cut(':') else fail wrong_shape(line)
+  (before, some(planned)) = days.cut('|') else fail wrong_shape(line)
+  if name.is_empty() { fail wrong_shape(line) }
   Member {
     name: unicode.trim(name),
     past: read_past(book, Words(line.number, before)),

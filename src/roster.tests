@@ -1,11 +1,13 @@
 import random
 
-fn crew_of(text: Str) -> List<Member> {
+fn file_of(text: Str) -> RosterFile {
   parse(
     rulebook.parse("duties day night rest\nwork means day or night\nafter night take 2 rest"),
     text,
   )
 }
+
+fn crew_of(text: Str) -> List<Member> { file_of(text).crew }
 
 fn complaint(text: Str) -> Text {
   _ = crew_of(text) catch mistake { return "{mistake.line else 0}: {mistake.message}" }
@@ -107,4 +109,65 @@ test "a count gets the same answer if it's too large for a rule, or to add up, o
     == "1: a crew member may have up to 10,000 days before the |"
   expect complaint("Ann: fresh | 2 ?, {count} ?")
     == "1: a crew member may have up to 10,000 days after the |"
+}
+
+test "reads need and prefer lines wherever they are" {
+  file = file_of(
+    "NEED 2 work on 2-5\nAnn: fresh | 3 ?\nprefer rest or day  # why: cost\n"
+      + "need 10000 rest or work\nBo: fresh | 5 ?\nneed 1 night, on 5"
+  )
+
+  expect file.crew.map(member => member.name) == ["Ann", "Bo"] and file.preferred == [0, 2]
+  expect file.needs == [
+    Need { people: 2, duties: [0, 1], on: DayRange { first: 1, end: 5 } },
+    Need { people: 10_000, duties: [0, 1, 2], on: none },
+    Need { people: 1, duties: [1], on: DayRange { first: 4, end: 5 } },
+  ]
+}
+
+test "need, prefer and on can still be names" {
+  file = parse(
+    rulebook.parse("duties need prefer on"),
+    "prefer prefer\nneed 1 on\nneed 1 need or on on 2\nneed 1 on: | on, need\nprefer: |",
+  )
+
+  expect file.crew.map(member => member.name) == ["need 1 on", "prefer"] and file.preferred == [1]
+  expect file.needs == [
+    Need { people: 1, duties: [2], on: none },
+    Need { people: 1, duties: [0, 2], on: DayRange { first: 1, end: 2 } },
+  ]
+}
+
+// The line comes second, between a roster of 3 days and one of 5.
+fn complaint_about(line: Str) -> Text { complaint("Ann: fresh | 3 ?\n{line}\nBo: fresh | 5 ?") }
+
+test complaint_about {
+  "need 1 day on 1-5"        => "accepted"
+  "need 1 day on 4-6"        => "2: day 6 is in nobody's roster"
+  "need 1 day on 9-10000"    => "2: day 9 is in nobody's roster"
+  "need 1 day on 3-2"        => "2: the range 3-2 goes backward"
+  "need"                     => "2: expected a number of people from 1 to 10,000, but nothing follows"
+  "need 1"                   => "2: expected one of day, night, rest, work, but nothing follows"
+  "need 1 ?"                 => `2: expected one of day, night, rest, work, but found "?"`
+  "need 1,000 day"           => `2: expected one of day, night, rest, work, but found "000"`
+  "need 1 day night"         => `2: expected the end of the line, but found "night"`
+  "need 1 day on"            => "2: expected a day from 1 to 10,000, or a range such as 8-14, but nothing follows"
+  "need 1 day on 1, 3"       => `2: expected the end of the line, but found "3"`
+  "need 1 day on 1 - 3"      => `2: expected the end of the line, but found "-"`
+  "needs 1 day"              => `2: expected "NAME: DAYS BEFORE | DAYS TO PLAN"`
+  "prefer"                   => "2: expected one of day, night, rest, work, but nothing follows"
+  "prefer rest on 2"         => `2: expected the end of the line, but found "on"`
+  "prefer rest\nprefer rest" => `3: there's already a "prefer" line`
+}
+
+test "a need is for 1 to 10,000 people" {
+  people = each("0", "-1", "10001", "99999999999999999999", "1.5", "day")
+  expect complaint_about("need {people} day")
+    == "2: expected a number of people from 1 to 10,000, but found \"{people}\""
+}
+
+test "on takes one day or a range, and nothing else" {
+  days = each("0", "0-2", "-2", "2-", "1--2", "1-2-3", "10001", "1-99999999999999999999", "monday")
+  expect complaint_about("need 1 day on {days}")
+    == "2: expected a day from 1 to 10,000, or a range such as 8-14, but found \"{days}\""
 }
