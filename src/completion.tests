@@ -67,3 +67,30 @@ test "the offers are what trying every roster finds" (seed: u64) {
     }
   }
 }
+
+test "the best solution gives up something today for more later" {
+  book = rulebook.parse("duties day night rest\nafter night take 2 rest")
+  compiled = compiler.compile(book.rules, 3, [[]])
+  worth: Worth = [[1, 3, 0], [5, 0, 0], [0, 0, 0]]
+  expect best_solution(compiled, 0, [blank, blank, blank], worth) == [day, day, day]
+  expect best_solution(compiled, 0, [blank, [night, rest], blank], worth) == [night, night, night]
+  expect best_solution(compiled, 0, [[night], blank, [day]], worth) is none
+  expect best_solution(compiled, 0, [], []) == []
+}
+
+test "the best solution is what trying every roster finds" (seed: u64) {
+  var rng = random.new(seed)
+  written = model.random_rules(edit rng)
+  past = model.random_days(edit rng, 6)
+  slots: List<Duties> = List.filled_by(rng.below(7), _ => {
+    if rng.below(2) == 0 { blank } else { model.random_duties(edit rng) }
+  })
+
+  worth: Worth = slots.map(_ => List.filled_by(model.duty_count, _ => rng.below(3) - 1))
+  expected = model.solutions(written, past, slots).min_by(roster => {
+    (-List.filled_by(roster.size, at => worth[at][roster[at]]).sum(), roster)
+  })
+
+  compiled = compiler.compile(written, model.duty_count, [past])
+  expect best_solution(compiled, compiled.starts[0], slots, worth) == expected
+}
