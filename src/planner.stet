@@ -12,9 +12,17 @@ part proofs/planner
 
 pub data Plan {
   lookup: Table,              // Its first start is the fresh one, and the members' starts follow.
+  pruning: Table?,            // The same without its steps into a dead end, if it has any.
   outcomes: List<Outcome>,    // One for each member.
   dead_ends: List<DeadEnds>,  // One for each member.
 }
+
+// Returns the table to fill a member's roster from, which has no dead ends if they can avoid them.
+pub fn Plan.table_for(self, member: Size) -> read Table {
+  if @pruning is some(safe) and @dead_ends[member] is :by_day(_) { safe } else { @lookup }
+}
+
+pub fn Plan.start_of(self, member: Size) -> State { @lookup.starts[member + 1] }
 
 // The roster keeps to what was written for the member, and to the rules after the member's past.
 pub spec fn completes(rules: [Rule], duty_count: Int, member: Member, roster: [Duty]) -> Bool {
@@ -143,7 +151,7 @@ pub fn plan(rules: [Rule], duty_count: Size, crew: [Member]) -> Plan {
     told.push(dead_ends.find(lookup, pruning, start, member.slots, outcomes[index]))
   }
 
-  Plan { lookup, outcomes, dead_ends: told }
+  Plan { lookup, pruning, outcomes, dead_ends: told }
 }
 
 // For a member who's stuck on `day`, returns some rules that are enough to cause that, and none of
