@@ -11,6 +11,8 @@ pub data Draft {
   shortages: List<List<Shortage>>,  // One list for each need.
 }
 
+pub fn Draft.is_short(self) -> Bool { @shortages.any(of_need => not of_need.is_empty()) }
+
 pub fn fill(
   rules: [Rule],
   duty_count: Size,

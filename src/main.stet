@@ -3,6 +3,8 @@ import cli
 import io
 import system
 import ./compiler
+import ./fill_report
+import ./filler
 import ./lookup { Table }
 import ./options_report
 import ./planner
@@ -15,6 +17,7 @@ import ./words { Mistake }
 type Command =
   | table(rules: cli.File)                      // print the lookup table for a rules file
   | options(rules: cli.File, roster: cli.File)  // show the duties that each blank day may have
+  | fill(rules: cli.File, roster: cli.File)     // fill the blank days to the manning that's needed
 
 Command is cli.Cli
 
@@ -66,13 +69,29 @@ fn print_options(rules_file: cli.File, roster_file: cli.File) -> u8 {
 
   print(reports.join("\n"))
   warn(book, plan.lookup)
-  if plan.outcomes.any(outcome => outcome is :stuck(_)) { 1 } else { 0 }
+  if plan.is_anyone_stuck() { 1 } else { 0 }
+}
+
+// Returns 1 if anyone's roster can't be completed, or any need is short.
+fn print_filled(rules_file: cli.File, roster_file: cli.File) -> u8 {
+  book = read_rules(rules_file)
+  file = read_roster(book, roster_file)
+  preferred = file.preferred else fail located(roster_file, Mistake {
+    line: none,
+    message: `add a line "prefer DUTY", to say what spare people take`,
+  })
+
+  draft = filler.fill(book.rules, book.duties.size, file.crew, file.needs, preferred)
+  print(fill_report.text(book, file.crew, file.needs, preferred, draft))
+  warn(book, draft.plan.lookup)
+  if draft.plan.is_anyone_stuck() or draft.is_short() { 1 } else { 0 }
 }
 
 fn run(command: Command) -> u8 {
   match command {
     :table(rules_file) => print_table(rules_file)
     :options(rules_file, roster_file) => print_options(rules_file, roster_file)
+    :fill(rules_file, roster_file) => print_filled(rules_file, roster_file)
   }
 }
 

@@ -10,6 +10,7 @@ import ./rules { Duty }
 const small_rules: [u8] = embed "../examples/small.rules"
 const trinidad_rules: [u8] = embed "../examples/trinidad.rules"
 const march_roster: [u8] = embed "../examples/march.roster"
+const manned_roster: [u8] = embed "../examples/manned.roster"
 
 // After a night, the next day would have to be both rest and travel.
 const clashing_rules = """
@@ -663,5 +664,167 @@ test "a stray word anywhere in either file is refused, and nothing is printed" (
     outcome = options(roster_lines.join("\n"))
     expect outcome.exit_code == 2 and outcome.stdout == ""
     expect outcome.stderr.starts_with("crew-rules: {place}: expected ")
+  })
+}
+
+fn fill(roster_text: [u8]) -> CommandResult {
+  write_file("roster", roster_text)
+  run_command("fill rules roster")
+}
+
+test "fill prints prefer, the needs, the crew and the shortages" with scenarios {
+  crew = """
+    Anil: fresh, day, day | 5 ?  # back from leave
+    need 1 day
+    prefer rest
+    """
+  expected = """
+    prefer rest
+    need 1 day
+    Anil: fresh, 2 day | day, rest, 3 day
+    # Short on 2: 0 of 1 day
+
+    """
+  with_rules(short_runs, () => {
+    expect fill(crew) == CommandResult { exit_code: 1, stdout: expected }
+  })
+}
+
+test "fill gives people what they're owed, and their travel days" with scenarios {
+  expected = """
+    prefer rest
+    need 1 day
+    need 1 night on 1-4
+    Anil: 7 rest, travel, 5 night | 2 night, travel, 2 rest, travel, 4 day
+    Keisha: 7 rest, travel, 10 day, travel, 4 rest | 3 rest, travel, 2 day, travel, 3 rest
+    Marlon: fresh, 2 rest | travel, 3 day, travel, 5 rest
+    # Short on 1: 0 of 1 day
+    # Short on 3-4: 0 of 1 night
+
+    """
+  with_rules(trinidad_rules, () => {
+    expect fill(manned_roster) == CommandResult { exit_code: 1, stdout: expected }
+  })
+}
+
+test "fill goes round again, and exits with 0 if nothing is short" with scenarios {
+  crew = """
+    prefer rest
+    need 1 day
+    need 1 night
+    Anil: fresh | 4 ?
+    Keisha: fresh | 2 day, 2 ?
+    Marlon: fresh | 3 ?, night
+    """
+  expected = """
+    prefer rest
+    need 1 day
+    need 1 night
+    Anil: fresh | 2 rest, 2 day
+    Keisha: fresh | 2 day, night, rest
+    Marlon: fresh | 2 night, rest, night
+
+    """
+  with_rules("duties day night rest", () => {
+    expect fill(crew) == CommandResult { stdout: expected }
+  })
+}
+
+test "fill strands nobody who has another way, and says who has none" with scenarios {
+  crew = """
+    prefer rest
+    need 3 day
+    Ravi: fresh, 2 rest, 6 course, travel | 3 ?
+    Sita: fresh, 2 rest, 5 course, travel | 3 ?
+    Dev: fresh, 2 rest, 6 course, travel | 3 day
+    """
+  expected = """
+    prefer rest
+    need 3 day
+    Ravi: fresh, 2 rest, 6 course, travel | rest, travel, day
+    Sita: fresh, 2 rest, 5 course, travel | 3 day
+    Dev: fresh, 2 rest, 6 course, travel | 3 day # leads to a dead end
+    # Short on 1-2: 2 of 3 day
+
+    """
+  with_rules(hitch_rules, () => {
+    stderr = options(crew).stderr
+    expect stderr.contains("no duty at all")
+    expect fill(crew) == CommandResult { exit_code: 1, stdout: expected, stderr }
+  })
+}
+
+test "fill spells out groups, and keeps the days of someone who can't be completed" with scenarios {
+  written_rules = """
+    duties day night rest
+    on means night or day
+    at most 3 on in a row
+    after night take 2 rest
+    """
+  crew = """
+    prefer rest
+    need 2 on on 1-5
+    NEED 1 night on 2-2
+    Anil: fresh | 2 day, 2 on, ?
+    Keisha: fresh | 5 ?
+    Need 1: fresh | 2 ?
+    Sita: fresh |
+    """
+  expected = """
+    prefer rest
+    need 2 day or night on 1-5
+    need 1 night on 2
+    Anil: fresh | 2 day, 2 day or night, ? # can't be completed: day 4
+    Keisha: fresh | day, 2 night, 2 rest
+    Need 1: fresh | 2 day
+    Sita: fresh |
+    # Short on 3: 1 of 2 day or night
+    # Short on 4-5: 0 of 2 day or night
+
+    """
+  with_rules(written_rules, () => {
+    expect fill(each(crew, expected)) == CommandResult { exit_code: 1, stdout: expected }
+  })
+}
+
+test "a dead end alone doesn't change fill's exit code, even with no days to plan" with scenarios {
+  with_rules(clashing_rules, () => {
+    expect fill("prefer rest\nneed 1 night\nAnn: fresh, night, night |") == CommandResult {
+      stdout: "prefer rest\nneed 1 night\nAnn: fresh, 2 night | # leads to a dead end\n",
+      stderr: clash_warning,
+    }
+  })
+}
+
+test "fill never writes ? for a filled day, a need or prefer" with scenarios {
+  with_rules("duties day", () => {
+    expect fill("prefer day\nneed 1 day\nAnn:|2 ?")
+      == CommandResult { stdout: "prefer day\nneed 1 day\nAnn: | 2 day\n" }
+  })
+}
+
+test "a name that fill prints can't send commands to the terminal" with scenarios {
+  with_rules(small_rules, () => {
+    expect fill("prefer rest\nA\u{1b}[2Jnn: fresh |").stdout
+      == "prefer rest\nA\u{fffd}[2Jnn: fresh |\n"
+  })
+}
+
+test "both commands refuse a need on a day that's in nobody's roster" with scenarios {
+  with_rules(short_runs, () => {
+    write_file("roster", "prefer rest\nneed 1 day on 4-6\nAnil: fresh | 5 ?\n")
+    expect run_command("{each("fill", "options")} rules roster") == CommandResult {
+      exit_code: 2,
+      stderr: "crew-rules: roster:2: day 6 is in nobody's roster\n",
+    }
+  })
+}
+
+test "fill asks for a prefer line" with scenarios {
+  with_rules(short_runs, () => {
+    expect fill("need 1 day\nAnil: fresh | 5 ?\n") == CommandResult {
+      exit_code: 2,
+      stderr: "crew-rules: roster: add a line \"prefer DUTY\", to say what spare people take\n",
+    }
   })
 }

@@ -88,11 +88,7 @@ fn offer_lines(book: Rulebook, slots: [Duties], offers: [Duties]) -> List<Text> 
   if slots.is_empty() { return ["No days to plan."] }
   var rows: List<List<Text>> = [["days", "written", "may take"]]
   for span in spans_of(slots, offers) {
-    rows.push([
-      span.day_numbers(),
-      if span.written.size == book.duties.size { "?" } else { book.names_of(span.written) },
-      book.names_of(span.offered),
-    ])
+    rows.push([span.day_numbers(), book.as_written(span.written), book.names_of(span.offered)])
   }
 
   unicode.format_table(rows, []).lines().map(line => "{line}")

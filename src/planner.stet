@@ -17,6 +17,8 @@ pub data Plan {
   dead_ends: List<DeadEnds>,  // One for each member.
 }
 
+pub fn Plan.is_anyone_stuck(self) -> Bool { @outcomes.any(outcome => outcome is :stuck(_)) }
+
 // Returns the table to fill a member's roster from, which has no dead ends if they can avoid them.
 pub fn Plan.table_for(self, member: Size) -> read Table {
   if @pruning is some(safe) and @dead_ends[member] is :by_day(_) { safe } else { @lookup }

@@ -54,6 +54,11 @@ pub fn Rulebook.names_of(self, duties: Duties) -> Text {
   duties.map(duty => @duties[duty]).join(" or ")
 }
 
+// Words one day of a roster, which is blank if it could have any duty.
+pub fn Rulebook.as_written(self, slot: Duties) -> Text {
+  if slot.size == @duties.size { "?" } else { @names_of(slot) }
+}
+
 // Reads the name of one duty or one group.
 pub fn Rulebook.read_name(self, edit line: Words) -> Duties {
   duties =
