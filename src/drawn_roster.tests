@@ -107,7 +107,7 @@ pub fn DrawnMember.debt_lines(self, file: RulesFile) -> List<Text> {
 }
 
 // Returns every way to fill the first `days` days.
-fn DrawnMember.rosters(self, written: [DrawnRule], days: Size) -> List<List<Duty>> {
+pub fn DrawnMember.rosters(self, written: [DrawnRule], days: Size) -> List<List<Duty>> {
   var rosters: List<List<Duty>> = [[]]
   for slot in @slots[..days] {
     rosters = rosters.flat_map(roster => {
@@ -122,7 +122,7 @@ pub fn DrawnMember.is_stuck(self, file: RulesFile) -> Bool {
   @rosters(file.rules, @slots.size).is_empty()
 }
 
-fn names(file: RulesFile, duties: Duties) -> Text {
+pub fn names(file: RulesFile, duties: Duties) -> Text {
   duties.map(duty => file.names[duty]).join(" or ")
 }
 
@@ -154,9 +154,9 @@ fn DrawnMember.stuck_lines(self, file: RulesFile) -> List<Text> {
 }
 
 // Drawn files have a few rules of up to 3 days, so their dead ends come far sooner than this.
-const for_ever = 20
+pub const for_ever = 20
 
-fn can_go_on(file: RulesFile, past: [Duty], days: Int) -> Bool {
+pub fn can_go_on(file: RulesFile, past: [Duty], days: Int) -> Bool {
   days == 0 or file.all_duties().any(duty => {
     allows(file.rules, past, duty) and can_go_on(file, past + [duty], days - 1)
   })

@@ -1,6 +1,7 @@
 // These tests run the real main on a simulated machine.
 import random
 import server/scenarios { CommandResult, run_command, write_file }
+import ./drawn_crew { DrawnCrew }
 import ./drawn_roster { DrawnMember }
 import ./drawn_rules { RulesFile }
 import ./model
@@ -827,4 +828,45 @@ test "fill asks for a prefer line" with scenarios {
       stderr: "crew-rules: roster: add a line \"prefer DUTY\", to say what spare people take\n",
     }
   })
+}
+
+// Draws needs and up to three more people around this member, and compares `fill` with the model.
+fn expect_fill_agrees(edit rng: random.Rng, file: RulesFile, member: DrawnMember) {
+  var members = List.filled_by(rng.below(4), _ => DrawnMember.draw(edit rng, file))
+  members.insert(rng.below(members.size + 1), member)
+  crew = DrawnCrew.draw(edit rng, file, members)
+  (lines, exit_code) = crew.answer()
+  with_rules(file.lines.join("\n"), () => {
+    written = crew.spell(edit rng)
+    outcome = fill(written)
+    expect outcome.stdout == lines.join("\n") + "\n" and outcome.exit_code == exit_code
+
+    // The output can be given back to either command.
+    expect fill(outcome.stdout) == outcome
+    planned = options(written)
+    expect options(outcome.stdout).exit_code == planned.exit_code
+    expect outcome.stderr == planned.stderr
+    expect planned == options(written.lines().filter(line => line.starts_with("M")).join("\n"))
+  })
+}
+
+test "what fill prints for drawn files is what trying every roster finds" (seed: u64)
+    with scenarios {
+  var rng = random.new(seed)
+  file = RulesFile.draw(edit rng)
+  member = DrawnMember.draw(edit rng, file)
+  expect_fill_agrees(edit rng, file, member)
+}
+
+test "fill avoids or marks the dead ends that trying every way to go on finds" (seed: u64)
+    with scenarios {
+  var rng = random.new(seed)
+  wanted = each("Day", "Every way")
+  loop {
+    file = RulesFile.draw(edit rng)
+    member = DrawnMember.draw(edit rng, file)
+    if not member.plan_lines(file).any(line => line.starts_with(wanted)) { continue }
+    expect_fill_agrees(edit rng, file, member)
+    return
+  }
 }
