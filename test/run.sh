@@ -106,8 +106,35 @@ done > varied.roster
 expect_exit 1 options company.rules varied.roster
 expect_lines 490 "can't be completed"
 
+# Filling a year for 100 people. They all have to travel out first, so only day 1 is short.
+{
+  printf 'prefer rest\nneed 25 day\nneed 15 night\n'
+  seq 100 | sed 's/.*/Member &: fresh, 2 rest | 365 ?/'
+} > blank.roster
+expect_exit 1 fill crew.rules blank.roster
+expect_lines 100 '^Member [^?#]*$'
+expect_lines 2 '^# Short'
+expect_lines 2 '^# Short on 1: 0 of'
+cp out filled.roster
+expect_exit 1 fill crew.rules filled.roster
+cmp out filled.roster
+expect_exit 0 options crew.rules filled.roster
+
+# Filling with every number at its limit.
+printf 'prefer rest\nneed 10000 work on 1-10000\n' >> limit.roster
+expect_exit 1 fill limit.rules limit.roster
+expect_lines 1 '^Ann: rest, 9999 work | 10000 work$'
+expect_lines 1 '^# Short on 1-10000: 1 of 10000 work$'
+
+# A dead end is avoided however far off it is.
+printf 'prefer work\nneed 1 work\n' >> far.roster
+expect_exit 1 fill far.rules far.roster
+expect_lines 1 '^Ann: fresh | 365 rest$'
+
 if [ -w /dev/full ]; then
-  code=0
-  "$PROGRAM" table crew.rules > /dev/full 2> err || code=$?
-  [ "$code" = 3 ] || { echo "lost output gave exit code $code"; exit 1; }
+  for command in 'table crew.rules' 'fill crew.rules filled.roster'; do
+    code=0
+    "$PROGRAM" $command > /dev/full 2> err || code=$?
+    [ "$code" = 3 ] || { echo "$command: lost output gave exit code $code"; exit 1; }
+  done
 fi
