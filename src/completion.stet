@@ -4,7 +4,7 @@ import bitset { BitSet }
 import ./lookup { State, Table }
 import ./rules { Duties, Duty }
 
-part best_solution, proofs/completion
+part best_solution, proofs/best_solution, proofs/completion
 
 pub type Outcome =
   | offers(List<Duties>)  // For each day, the duties that some whole roster has there.
