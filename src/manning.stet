@@ -1,6 +1,8 @@
 // How many people the coordinator needs on each day, and how many she has.
 import ./rules { Duties, Duty }
 
+part proofs/manning
+
 pub const max_people = 10_000
 
 pub type People = Int where 1 <= it <= max_people
@@ -14,6 +16,60 @@ pub data Need { people: People, duties: Duties, on: DayRange? }
 // Some days in a row on which a need has the same head count, and it's too low.
 pub data Shortage { days: DayRange, heads: Int }
 
+// What a need means. These look only at everyone's days, and not at the counts that are kept.
+
+pub spec fn Need.covers(self, day_count: Int, day: Int) -> Bool {
+  if @on is some(days) { days.first <= day < days.end } else { 0 <= day < day_count }
+}
+
+pub spec fn Need.counts(self, roster: [Duty], day: Int) -> Bool {
+  0 <= day < roster.size and @duties.has(roster[day])
+}
+
+pub spec fn Need.head_count(self, rosters: [List<Duty>], day: Int) -> Int {
+  rosters.count(roster => @counts(roster, day))
+}
+
+pub spec fn Need.short_by(self, day_count: Int, rosters: [List<Duty>], day: Int) -> Int {
+  if @covers(day_count, day) { max(0, @people - @head_count(rosters, day)) } else { 0 }
+}
+
+// Each day on which the need is short is in just one shortage, which has its head count. No other
+// day is in any.
+pub spec fn tells_shortages(
+  need: Need,
+  day_count: Int,
+  rosters: [List<Duty>],
+  told: [Shortage],
+) -> Bool {
+  (every day: Size {
+    if need.short_by(day_count, rosters, day) > 0 { is_told(told, day) }
+  })
+    and are_true(need, day_count, rosters, told)
+    and are_joined_in_order(told)
+}
+
+pub spec fn is_told(told: [Shortage], day: Int) -> Bool {
+  any shortage in told { shortage.days.first <= day < shortage.days.end }
+}
+
+pub spec fn are_true(need: Need, day_count: Int, rosters: [List<Duty>], told: [Shortage]) -> Bool {
+  every shortage in told {
+    shortage.days.first < shortage.days.end
+      and every day in shortage.days.first..shortage.days.end {
+        need.short_by(day_count, rosters, day) > 0
+          and need.head_count(rosters, day) == shortage.heads
+      }
+  }
+}
+
+pub spec fn are_joined_in_order(told: [Shortage]) -> Bool {
+  every index in 1..told.size {
+    gap = told[index].days.first - told[index - 1].days.end
+    gap > 0 or (gap == 0 and told[index].heads != told[index - 1].heads)
+  }
+}
+
 // Everyone's days so far, and the head counts that they give.
 pub type Manning {
   pub readonly needs: List<Need>,
@@ -21,10 +77,17 @@ pub type Manning {
   pub readonly rosters: List<List<Duty>>,  // Someone who isn't filled has no days.
   heads: List<List<Int>>,                  // For each need, a count for each of its own days.
 }
+  // The counts are never stale.
+  claim @heads.size == @needs.size and every index in 0..@needs.size {
+    are_head_counts(@needs[index], @day_count, @rosters, @heads[index])
+  }
 
 fn Need.days(self, day_count: Size) -> DayRange { @on else DayRange { first: 0, end: day_count } }
 
 pub fn Manning.new(needs: [Need], day_count: Size, crew_size: Size) -> Manning {
+  claim result.needs == needs and result.day_count == day_count
+  claim result.rosters.size == crew_size and every roster in result.rosters { roster.is_empty() }
+
   heads = needs.map(need => {
     days = need.days(day_count)
     List.filled(days.end - days.first, 0)
@@ -35,7 +98,22 @@ pub fn Manning.new(needs: [Need], day_count: Size, crew_size: Size) -> Manning {
 
 // Gives a member these days, and returns those that they had.
 pub fn Manning.assign(edit self, member: Size, take roster: List<Duty>) -> List<Duty> {
+  require member < @rosters.size
+  claim @needs == old @needs and @day_count == old @day_count
+  claim result == (old @rosters)[member] and @rosters == (old @rosters).with_item_at(member, roster)
+
+  spec changed = @rosters.with_item_at(member, roster)
   for index, need in @needs {
+    invariant @heads.size == @needs.size
+    invariant every done in 0..index {
+      are_head_counts(@needs[done], @day_count, changed, @heads[done])
+    }
+
+    invariant every left in index..@needs.size {
+      are_head_counts(@needs[left], @day_count, @rosters, @heads[left])
+    }
+
+    proof one_roster_changes(need, @rosters, member, roster)
     recount(edit @heads[index], need, @day_count, @rosters[member], roster)
   }
 
@@ -44,6 +122,12 @@ pub fn Manning.assign(edit self, member: Size, take roster: List<Duty>) -> List<
 
 // Changes a need's head counts, for someone whose days change from `before` to `after`.
 fn recount(edit heads: List<Int>, need: Need, day_count: Size, before: [Duty], after: [Duty]) {
+  claim heads.size == old heads.size and every offset in 0..heads.size {
+    day = need.days(day_count).first + offset
+    heads[offset]
+      == (old heads)[offset] + Int(need.counts(after, day)) - Int(need.counts(before, day))
+  }
+
   first = need.days(day_count).first
   for offset in 0..heads.size {
     day = first + offset
@@ -71,13 +155,26 @@ pub fn Manning.openings(self, duty_count: Size) -> List<List<Int>> {
 
 // Returns each need's shortages, in order of days.
 pub fn Manning.shortages(self) -> List<List<Shortage>> {
-  List.filled_by(@needs.size, index => shortages_of(@needs[index], @day_count, @heads[index]))
+  claim result.size == @needs.size
+  claim every index, need in @needs { tells_shortages(need, @day_count, @rosters, result[index]) }
+
+  List.filled_by(@needs.size, index => @shortages_of(index))
 }
 
-fn shortages_of(need: Need, day_count: Size, head_counts: [Int]) -> List<Shortage> {
-  first = need.days(day_count).first
+fn Manning.shortages_of(self, index: Size) -> List<Shortage> {
+  require index < @needs.size
+  claim tells_shortages(@needs[index], @day_count, @rosters, result)
+
+  need = @needs[index]
+  first = need.days(@day_count).first
   var shortages = List<Shortage>()
-  for offset, heads in head_counts {
+  for offset, heads in @heads[index] {
+    invariant are_true(need, @day_count, @rosters, shortages) and are_joined_in_order(shortages)
+    invariant every shortage in shortages { shortage.days.end <= first + offset }
+    invariant every done in first..first + offset {
+      if need.short_by(@day_count, @rosters, done) > 0 { is_told(shortages, done) }
+    }
+
     if heads >= need.people { continue }
     day = first + offset
     if shortages.last() is some(last) and last.days.end == day and last.heads == heads {

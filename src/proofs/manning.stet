@@ -1,0 +1,19 @@
+// Why the head counts can be kept up to date one person at a time.
+part of manning
+
+spec fn are_head_counts(need: Need, day_count: Size, rosters: [List<Duty>], heads: [Int]) -> Bool {
+  days = need.days(day_count)
+  heads.size == days.end - days.first and every offset in 0..heads.size {
+    heads[offset] == need.head_count(rosters, days.first + offset)
+  }
+}
+
+proof fn one_roster_changes(need: Need, rosters: [List<Duty>], member: Int, roster: List<Duty>) {
+  require 0 <= member < rosters.size
+  claim every day: Int {
+    need.head_count(rosters.with_item_at(member, roster), day)
+      == need.head_count(rosters, day)
+        + Int(need.counts(roster, day))
+        - Int(need.counts(rosters[member], day))
+  }
+}
