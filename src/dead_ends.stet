@@ -104,13 +104,7 @@ pub fn find(
   :offers(offers) = outcome else return :every_way
   safe = pruning else return :by_day(List.filled(offers.size, Duties()))
 
-  prove every roster: List<Duty> {
-    escapes(lookup, start, slots, roster)
-      == (lookup.is_endless(start) and solves(safe, start, slots, roster))
-  } by {
-    pruned_walk(lookup, safe, start, roster, roster.size)
-  }
-
+  proof pruning_leaves_the_escapes(lookup, pruning, start, slots)
   if safe.allows_nothing(start) { return :every_way }
   :offers(lasting) = completion.complete(safe, start, slots) else return :every_way
   :by_day(

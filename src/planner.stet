@@ -88,6 +88,27 @@ pub spec fn has_no_dead_end(
   }
 }
 
+// The roster is a completion, and leads to a dead end only if every completion does.
+pub spec fn may_be_given(rules: [Rule], duty_count: Int, member: Member, roster: [Duty]) -> Bool {
+  has_no_dead_end(rules, duty_count, member, roster)
+    or (completes(rules, duty_count, member, roster)
+      and every other: List<Duty> { not has_no_dead_end(rules, duty_count, member, other) })
+}
+
+// From this start, the table's ways to fill the member's slots are just those that may be given.
+pub spec fn is_table_for(
+  rules: [Rule],
+  duty_count: Int,
+  member: Member,
+  lookup: Table,
+  start: State,
+) -> Bool {
+  lookup.is_closed() and start < lookup.rows.size and every roster: List<Duty> {
+    completion.solves(lookup, start, member.slots, roster)
+      == may_be_given(rules, duty_count, member, roster)
+  }
+}
+
 // "Every way" is told just if no completion can be carried on for ever. Otherwise a duty is named
 // for a day just if it's offered there, and no completion with it can.
 pub spec fn tells_dead_ends(
@@ -124,6 +145,10 @@ pub fn plan(rules: [Rule], duty_count: Size, crew: [Member]) -> Plan {
     tells_dead_ends(rules, duty_count, member, result.outcomes[index], result.dead_ends[index])
   }
 
+  claim result.lookup.starts.size == crew.size + 1 and every index, member in crew {
+    is_table_for(rules, duty_count, member, result.table_for(index), result.start_of(index))
+  }
+
   var pasts: List<List<Duty>> = [[]]
   pasts.append(crew.map(member => member.past.days))
   lookup = compiler.compile(rules, duty_count, pasts)
@@ -153,7 +178,14 @@ pub fn plan(rules: [Rule], duty_count: Size, crew: [Member]) -> Plan {
     told.push(dead_ends.find(lookup, pruning, start, member.slots, outcomes[index]))
   }
 
-  Plan { lookup, pruning, outcomes, dead_ends: told }
+  planned = Plan { lookup, pruning, outcomes, dead_ends: told }
+  prove every index, member in crew {
+    is_table_for(rules, duty_count, member, planned.table_for(index), planned.start_of(index))
+  } by {
+    right_table_is_chosen(rules, duty_count, member, planned, index)
+  }
+
+  planned
 }
 
 // For a member who's stuck on `day`, returns some rules that are enough to cause that, and none of

@@ -25,7 +25,12 @@ pub data RosterFile {
 }
 
 // Returns how many days the longest roster has.
-pub fn longest(crew: [Member]) -> Size { crew.map(member => member.slots.size).max() else 0 }
+pub fn longest(crew: [Member]) -> Size {
+  claim every member in crew { member.slots.size <= result }
+  claim result == 0 or any member in crew { member.slots.size == result }
+
+  crew.map(member => member.slots.size).max() else 0
+}
 
 pub fn parse(book: Rulebook, text: Str) -> RosterFile {
   // No line is skipped.

@@ -68,6 +68,7 @@ proof fn others_are_endless(lookup: Table, doomed: BitSet, state: State) {
 // The doomed states are those that the pruned table allows nothing in.
 spec fn is_pruned(lookup: Table, safe: Table) -> Bool {
   safe.rows.size == lookup.rows.size
+    and safe.starts == lookup.starts
     and (every state in 0..safe.rows.size {
       lookup.is_endless(state) == any cell in safe.rows[state] { cell is not none }
     })
@@ -92,4 +93,33 @@ proof fn pruned_walk(lookup: Table, safe: Table, start: State, roster: [Duty], c
 
   if count == 0 { return }
   pruned_walk(lookup, safe, start, roster, count - 1)
+}
+
+pub proof fn pruning_leaves_the_escapes(
+  lookup: Table,
+  pruning: Table?,
+  start: State,
+  slots: [Duties],
+) {
+  require lookup.is_closed() and start < lookup.rows.size and is_pruning(lookup, pruning)
+  claim if pruning is some(safe) { safe.is_closed() and start < safe.rows.size }
+  claim every roster: List<Duty> {
+    escapes(lookup, start, slots, roster)
+      == (lookup.is_endless(start) and solves(pruning else lookup, start, slots, roster))
+  }
+
+  safe = pruning else return
+  prove every state in 0..safe.rows.size {
+    every duty in 0..safe.rows[state].size {
+      safe.cell(state, duty) == safe.rows[state][duty]
+        and if safe.cell(state, duty) is some(next) { next < safe.rows.size }
+    }
+  }
+
+  prove every roster: List<Duty> {
+    escapes(lookup, start, slots, roster)
+      == (lookup.is_endless(start) and solves(safe, start, slots, roster))
+  } by {
+    pruned_walk(lookup, safe, start, roster, roster.size)
+  }
 }

@@ -81,3 +81,38 @@ proof fn escapes_are_exact(
     prove lookup.accepts(start, whole.days) == lookup.accepts(end, later.days)
   }
 }
+
+proof fn right_table_is_chosen(
+  rules: [Rule],
+  duty_count: Int,
+  member: Member,
+  planned: Plan,
+  index: Size,
+) {
+  require index + 1 < planned.lookup.starts.size and index < planned.dead_ends.size
+  require planned.lookup.is_closed() and dead_ends.is_pruning(planned.lookup, planned.pruning)
+  require every roster: AnyRoster {
+    planned.lookup.accepts(planned.start_of(index), roster.days)
+      == permits(rules, duty_count, member.past.days, roster.days)
+  }
+
+  require (planned.dead_ends[index] is :by_day(_))
+    == any roster: List<Duty> { has_no_dead_end(rules, duty_count, member, roster) }
+  claim is_table_for(rules, duty_count, member, planned.table_for(index), planned.start_of(index))
+
+  lookup = planned.lookup
+  start = planned.start_of(index)
+  prove every roster: List<Duty> {
+    completion.solves(lookup, start, member.slots, roster)
+      == completes(rules, duty_count, member, roster)
+  }
+
+  prove every roster: List<Duty> {
+    dead_ends.escapes(lookup, start, member.slots, roster)
+      == has_no_dead_end(rules, duty_count, member, roster)
+  } by {
+    escapes_are_exact(rules, duty_count, member, lookup, start, roster)
+  }
+
+  dead_ends.pruning_leaves_the_escapes(lookup, planned.pruning, start, member.slots)
+}
