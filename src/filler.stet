@@ -1,10 +1,17 @@
 // Fills a whole crew's rosters to the manning that's needed, one person at a time.
-import ./completion { Worth, best_solution, is_solvable, solves }
+import ./completion {
+  Worth, best_solution, comes_first, is_no_worse, is_solvable, solves, worth_from,
+}
 import ./lookup { State, Table }
-import ./manning { Manning, Need, Shortage, tells_shortages }
+import ./manning {
+  Manning, Need, Shortage, are_openings, filling_takes_the_openings, places_short, places_short_on,
+  tells_shortages,
+}
 import ./planner { Plan, is_right, may_be_given, tells_dead_ends }
 import ./roster { Member, longest }
 import ./rules { Duties, Duty, Rule }
+
+part proofs/filler
 
 pub data Draft {
   plan: Plan,                       // It says who can't be completed, or can't avoid a dead end.
@@ -13,6 +20,28 @@ pub data Draft {
 }
 
 pub fn Draft.is_short(self) -> Bool { @shortages.any(of_need => not of_need.is_empty()) }
+
+// With everyone else as they are, the member's roster beats `other` or is the same. It leaves fewer
+// places short, or else has more preferred days, or else has the earlier duty where they first
+// differ.
+pub spec fn is_as_good(
+  needs: [Need],
+  day_count: Int,
+  preferred: Duties,
+  rosters: [List<Duty>],
+  member: Int,
+  other: List<Duty>,
+) -> Bool {
+  if member < 0 or member >= rosters.size { return false }
+  roster = rosters[member]
+  short = places_short(needs, day_count, rosters)
+  other_short = places_short(needs, day_count, rosters.with_item_at(member, other))
+  if short != other_short { return short < other_short }
+  liked = roster.count(duty => preferred.has(duty))
+  other_liked = other.count(duty => preferred.has(duty))
+  if liked != other_liked { return liked > other_liked }
+  comes_first(roster, other)
+}
 
 pub fn fill(
   rules: [Rule],
@@ -44,6 +73,15 @@ pub fn fill(
     tells_shortages(need, longest(crew), result.rosters, result.shortages[index])
   }
 
+  // No one person could be filled in a better way.
+  claim every index, member in crew {
+    every other: List<Duty> {
+      if may_be_given(rules, duty_count, member, other) {
+        is_as_good(needs, longest(crew), preferred, result.rosters, index, other)
+      }
+    }
+  }
+
   plan = planner.plan(rules, duty_count, crew)
   manning = settle(plan, duty_count, crew, needs, preferred)
   Draft { plan, rosters: manning.rosters, shortages: manning.shortages() }
@@ -60,58 +98,74 @@ fn settle(
   preferred: Duties,
 ) -> Manning {
   proved require plan.lookup.starts.size == crew.size + 1 and plan.dead_ends.size == crew.size
-  proved require every index in 0..crew.size {
-    plan.table_for(index).is_closed() and plan.start_of(index) < plan.table_for(index).rows.size
+  proved require every index, member in crew {
+    is_usable(plan.table_for(index), plan.start_of(index), member.slots, duty_count)
   }
 
-  claim result.needs == needs
-    and result.day_count == longest(crew)
-    and result.rosters.size == crew.size
+  claim is_for(result, needs, crew)
   claim every index, member in crew {
-    is_placed(plan.table_for(index), plan.start_of(index), member.slots, result.rosters[index])
+    has_best(
+      plan.table_for(index),
+      plan.start_of(index),
+      member.slots,
+      needs,
+      longest(crew),
+      preferred,
+      result.rosters,
+      index,
+    )
   }
 
-  var manning = Manning(needs, longest(crew), crew.size)
+  day_count = longest(crew)
+  var manning = Manning(needs, day_count, crew.size)
   loop {
-    invariant manning.needs == needs
-      and manning.day_count == longest(crew)
-      and manning.rosters.size == crew.size
+    invariant is_for(manning, needs, crew)
 
     var is_settled = true
     for index, member in crew {
-      invariant manning.needs == needs
-        and manning.day_count == longest(crew)
-        and manning.rosters.size == crew.size
-      invariant every done in 0..index {
-        is_placed(
-          plan.table_for(done),
-          plan.start_of(done),
-          crew[done].slots,
-          manning.rosters[done],
-        )
+      invariant is_for(manning, needs, crew)
+      invariant if is_settled {
+        every done in 0..index {
+          has_best(
+            plan.table_for(done),
+            plan.start_of(done),
+            crew[done].slots,
+            needs,
+            day_count,
+            preferred,
+            manning.rosters,
+            done,
+          )
+        }
       }
 
+      spec earlier = manning.rosters
       before = manning.assign(index, [])
-      worth = worth_of(manning.openings(duty_count), preferred)
-      best = best_solution(plan.table_for(index), plan.start_of(index), member.slots, worth) else []
+      lookup = plan.table_for(index)
+      start = plan.start_of(index)
+      openings = manning.openings(duty_count)
+      worth = worth_of(openings, preferred)
+      best = best_solution(lookup, start, member.slots, worth) else []
+      proof most_worth_is_best(
+        lookup,
+        start,
+        member.slots,
+        Turn { manning, member: index, duty_count, preferred, openings, worth },
+        best,
+      )
       if best != before { is_settled = false }
       _ = manning.assign(index, best)
+      prove if is_settled { identical(manning.rosters, earlier) }
     }
 
     if is_settled { return manning }
   }
 }
 
-spec fn is_placed(lookup: Table, start: State, slots: [Duties], roster: [Duty]) -> Bool {
-  if is_solvable(lookup, start, slots) {
-    solves(lookup, start, slots, roster)
-  } else {
-    roster.is_empty()
-  }
-}
-
 // A preferred duty is worth 1, and filling a place is worth more than a whole roster of those.
 fn worth_of(openings: [List<Int>], preferred: Duties) -> Worth {
+  claim is_worth_of(openings, preferred, result)
+
   place_worth = openings.size + 1
   openings.map(places => {
     List.filled_by(places.size, duty => place_worth * places[duty] + Int(preferred.has(duty)))

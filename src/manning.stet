@@ -34,6 +34,40 @@ pub spec fn Need.short_by(self, day_count: Int, rosters: [List<Duty>], day: Int)
   if @covers(day_count, day) { max(0, @people - @head_count(rosters, day)) } else { 0 }
 }
 
+// The places that are short, summed over all needs and days.
+pub spec fn places_short(needs: [Need], day_count: Int, rosters: [List<Duty>]) -> Int {
+  range_list(0, day_count).sum(day => places_short_on(needs, day_count, rosters, day))
+}
+
+pub spec fn places_short_on(needs: [Need], day_count: Int, rosters: [List<Duty>], day: Int) -> Int {
+  needs.sum(need => need.short_by(day_count, rosters, day))
+}
+
+// How many needs are short on the day, and would count one more person with this duty.
+pub spec fn needs_helped(
+  needs: [Need],
+  day_count: Int,
+  rosters: [List<Duty>],
+  day: Int,
+  duty: Duty,
+) -> Int {
+  needs.count(need => need.short_by(day_count, rosters, day) > 0 and need.duties.has(duty))
+}
+
+pub spec fn are_openings(
+  needs: [Need],
+  day_count: Int,
+  rosters: [List<Duty>],
+  duty_count: Size,
+  openings: [List<Int>],
+) -> Bool {
+  openings.size == day_count and every day in 0..day_count {
+    openings[day].size == duty_count and every duty in 0..duty_count {
+      openings[day][duty] == needs_helped(needs, day_count, rosters, day, duty)
+    }
+  }
+}
+
 // Each day on which the need is short is in just one shortage, which has its head count. No other
 // day is in any.
 pub spec fn tells_shortages(
@@ -141,16 +175,37 @@ fn Need.is_served_by(self, roster: [Duty], day: Int) -> Bool {
 
 // For each day and duty, returns how many of the places that are short one more person would fill.
 pub fn Manning.openings(self, duty_count: Size) -> List<List<Int>> {
+  claim are_openings(@needs, @day_count, @rosters, duty_count, result)
+
   var openings = List.filled(@day_count, List.filled(duty_count, 0))
   for index, need in @needs {
+    invariant are_openings(@needs[..index], @day_count, @rosters, duty_count, openings)
+
     first = need.days(@day_count).first
     for offset, heads in @heads[index] {
-      if heads >= need.people { continue }
-      for duty in need.duties { openings[first + offset][duty] += 1 }
+      invariant openings.size == @day_count and every day in 0..@day_count {
+        openings[day].size == duty_count and every duty in 0..duty_count {
+          openings[day][duty]
+            == needs_helped(@needs[..index], @day_count, @rosters, day, duty) + Int(
+              day < first + offset
+                and need.short_by(@day_count, @rosters, day) > 0
+                and need.duties.has(duty)
+            )
+        }
+      }
+
+      if heads < need.people { add_opening(edit openings[first + offset], need.duties) }
     }
   }
 
   openings
+}
+
+fn add_opening(edit places: List<Int>, duties: Duties) {
+  claim places.size == old places.size
+    and every duty in 0..places.size { places[duty] == (old places)[duty] + Int(duties.has(duty)) }
+
+  for duty in 0..places.size { places[duty] += Int(duties.has(duty)) }
 }
 
 // Returns each need's shortages, in order of days.

@@ -17,3 +17,26 @@ proof fn one_roster_changes(need: Need, rosters: [List<Duty>], member: Int, rost
         - Int(need.counts(rosters[member], day))
   }
 }
+
+// Filling someone who had no days takes one place off each need that their duty helps.
+pub proof fn filling_takes_the_openings(
+  needs: [Need],
+  day_count: Int,
+  rosters: [List<Duty>],
+  member: Int,
+  roster: List<Duty>,
+  day: Size,
+) {
+  require 0 <= member < rosters.size and rosters[member].is_empty()
+  claim places_short_on(needs, day_count, rosters.with_item_at(member, roster), day)
+    == places_short_on(needs, day_count, rosters, day)
+      - if day < roster.size {
+        needs_helped(needs, day_count, rosters, day, roster[day])
+      } else {
+        0
+      }
+
+  last = needs.last() else return
+  one_roster_changes(last, rosters, member, roster)
+  filling_takes_the_openings(needs[..needs.size - 1], day_count, rosters, member, roster, day)
+}
