@@ -130,12 +130,7 @@ fn best_choice(lookup: Table, state: State, slot: Duties, worth: [Int], later: [
   }
 
   var best: Choice? = none
-  for at, duty in slot {
-    invariant is_bound(lookup, state, slot[..at], worth, later, best?.total)
-    invariant if best is some(found) {
-      is_first_to_give(lookup, state, slot[..at], worth, later, found.duty, found.total)
-    }
-
+  for duty in slot {
     next = lookup.next(state, duty) else continue
     rest = later[next] else continue
     choice = Choice { duty, total: worth[duty] + rest }

@@ -119,11 +119,9 @@ fn settle(
   day_count = longest(crew)
   var manning = Manning(needs, day_count, crew.size)
   loop {
-    invariant is_for(manning, needs, crew)
-
     var is_settled = true
     for index, member in crew {
-      invariant is_for(manning, needs, crew)
+      // While nobody has changed in this round, those who've had their turn still have their best.
       invariant if is_settled {
         every done in 0..index {
           has_best(

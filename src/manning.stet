@@ -136,18 +136,7 @@ pub fn Manning.assign(edit self, member: Size, take roster: List<Duty>) -> List<
   claim @needs == old @needs and @day_count == old @day_count
   claim result == (old @rosters)[member] and @rosters == (old @rosters).with_item_at(member, roster)
 
-  spec changed = @rosters.with_item_at(member, roster)
   for index, need in @needs {
-    invariant @heads.size == @needs.size
-    invariant every done in 0..index {
-      are_head_counts(@needs[done], @day_count, changed, @heads[done])
-    }
-
-    invariant every left in index..@needs.size {
-      are_head_counts(@needs[left], @day_count, @rosters, @heads[left])
-    }
-
-    proof one_roster_changes(need, @rosters, member, roster)
     recount(edit @heads[index], need, @day_count, @rosters[member], roster)
   }
 
@@ -179,8 +168,6 @@ pub fn Manning.openings(self, duty_count: Size) -> List<List<Int>> {
 
   var openings = List.filled(@day_count, List.filled(duty_count, 0))
   for index, need in @needs {
-    invariant are_openings(@needs[..index], @day_count, @rosters, duty_count, openings)
-
     first = need.days(@day_count).first
     for offset, heads in @heads[index] {
       invariant openings.size == @day_count and every day in 0..@day_count {

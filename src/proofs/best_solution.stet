@@ -124,7 +124,6 @@ proof fn total_is_not_beaten(pass: Pass, other: [Duty], day: Int) {
     and worth_from(pass.worth, other, day) <= most
   decreases other.size - day
 
-  solution_finishes(pass.lookup, pass.start, pass.slots, other, day)
   solution_reaches(pass.lookup, pass.start, pass.slots, other, day)
   if day < other.size { total_is_not_beaten(pass, other, day + 1) }
 }
@@ -135,11 +134,7 @@ proof fn total_is_reached(pass: Pass, states: [State], roster: [Duty], day: Int)
   claim total_at(pass.totals[day], states[day]) == worth_from(pass.worth, roster, day)
   decreases roster.size - day
 
-  if day < roster.size {
-    total_is_reached(pass, states, roster, day + 1)
-  } else if day > 0 {
-    prove pass.lookup.cell(states[day - 1], roster[day - 1]) == states[day]
-  }
+  if day < roster.size { total_is_reached(pass, states, roster, day + 1) }
 }
 
 proof fn same_days_are_worth_the_same(
@@ -165,7 +160,7 @@ proof fn followed_choices_win(pass: Pass, states: [State], roster: [Duty], other
   require solves(pass.lookup, pass.start, pass.slots, other)
   claim is_no_worse(pass.worth, roster, other)
 
-  total_is_reached(pass, states, roster, 0)
+  total_is_reached(pass, states, roster, 0)  // So `other` can at best tie with it.
   total_is_not_beaten(pass, other, 0)
   if worth_from(pass.worth, roster, 0) > worth_from(pass.worth, other, 0) { return }
   prove every day in 0..roster.size {

@@ -109,12 +109,6 @@ pub proof fn pruning_leaves_the_escapes(
   }
 
   safe = pruning else return
-  prove every state in 0..safe.rows.size {
-    every duty in 0..safe.rows[state].size {
-      safe.cell(state, duty) == safe.rows[state][duty]
-        and if safe.cell(state, duty) is some(next) { next < safe.rows.size }
-    }
-  }
 
   prove every roster: List<Duty> {
     escapes(lookup, start, slots, roster)

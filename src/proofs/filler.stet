@@ -108,12 +108,6 @@ proof fn more_worth_is_better(turn: Turn, best: List<Duty>, other: List<Duty>) {
 
   worth_counts_both(turn, best, 0)
   worth_counts_both(turn, other, 0)
-  rosters = turn.manning.rosters
-  prove identical(
-    rosters.with_item_at(turn.member, best).with_item_at(turn.member, other),
-    rosters.with_item_at(turn.member, other),
-  )
-  prove turn.filled_from(best, 0) >= turn.filled_from(other, 0)
 }
 
 proof fn most_worth_is_best(

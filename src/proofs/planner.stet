@@ -102,10 +102,6 @@ proof fn right_table_is_chosen(
 
   lookup = planned.lookup
   start = planned.start_of(index)
-  prove every roster: List<Duty> {
-    completion.solves(lookup, start, member.slots, roster)
-      == completes(rules, duty_count, member, roster)
-  }
 
   prove every roster: List<Duty> {
     dead_ends.escapes(lookup, start, member.slots, roster)
