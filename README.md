@@ -1,14 +1,15 @@
 # Crew Rules to Lookup
 
 `crew-rules` compiles offshore work and rest rules into the smallest table of the duties that a crew
-member may take next, and uses it to show what can go on the blank days of a roster.
+member may take next, and uses it to show what can go on the blank days of a roster, or to fill them.
 
     stet build
     tmp/main table examples/small.rules
     tmp/main options examples/trinidad.rules examples/march.roster
+    tmp/main fill examples/trinidad.rules examples/manned.roster
 
-It exits with 1 if someone's roster can't be completed, with 2 for a mistake in a file or on the
-command line, and with 3 if its output was lost.
+It exits with 1 if someone's roster can't be completed or `fill` leaves a need short, with 2 for a
+mistake in a file or on the command line, and with 3 if its output was lost.
 
 ## Rules
 
@@ -40,8 +41,8 @@ command line, and with 3 if its output was lost.
 
 Wherever a rule names a duty, it can name a group, or several with `or`. In both kinds of file, case
 and commas don't matter, and `#` begins a comment. If someone who keeps to the rules can be left with
-no duty at all, both commands warn you and show how. Otherwise, if they can reach a point after
-which some duty can never be taken, both warn of the first such row of the table:
+no duty at all, every command warns you and shows how. Otherwise, if they can reach a point after
+which some duty can never be taken, it warns of the first such row of the table:
 
     warning: the rules never again allow day or travel or rest after: fresh, 1 night
 
@@ -85,6 +86,47 @@ begin them with `fresh`, which is your word that at that point nothing was owed 
 rest, was under way. So a new hire who has to travel out is `fresh, 2 rest`, and not just `fresh`.
 Under a `between` line, even `30 rest` doesn't go back far enough, since it doesn't show the trip home.
 
+## Filling a roster
+`fill` drafts everyone's days, and shows where you're short. Two more kinds of line tell it how. They
+may come anywhere in a roster file, and don't change what `options` answers.
+
+| Line | Meaning |
+|-|-|
+| `prefer rest` | What spare people take. `fill` needs this line, and there can be only one. |
+| `need 2 day` | At least 2 people have that duty, on each day of the longest roster. |
+| `need 1 day or night on 8-14` | The same, for one day or a range. Each day has to be in someone's roster. |
+
+Both take groups and `or`. A person counts toward every need that their duty fits, and toward none
+after their roster ends. A line with a colon is always a person's. For examples/manned.roster, `fill`
+prints:
+
+    prefer rest
+    need 1 day
+    need 1 night on 1-4
+    Anil: 7 rest, travel, 5 night | 2 night, travel, 2 rest, travel, 4 day
+    Keisha: 7 rest, travel, 10 day, travel, 4 rest | 3 rest, travel, 2 day, travel, 3 rest
+    Marlon: fresh, 2 rest | travel, 3 day, travel, 5 rest
+    # Short on 1: 0 of 1 day
+    # Short on 3-4: 0 of 1 night
+
+That's a roster file, without your comments. You can edit it and give it back to `fill` or `options`.
+Its days then count as written, so put a `?` on any that may change.
+
+Anyone who can't be completed keeps the days that you wrote, and counts for nothing on any day. Their
+line ends with the first day that fails, as in `# can't be completed: day 4`, and `options` says why.
+A filled line that leads to a dead end ends with `# leads to a dead end`.
+
+Each person, in the file's order, gets their best completion, by these tests in turn:
+
+1. It avoids a dead end, if any completion does.
+2. It leaves the fewest places short, summed over all needs and days, given who's been filled so far.
+3. It has the most days of preferred duties.
+4. Where two completions first differ, its duty comes earlier in the `duties` line.
+
+`fill` goes round again until a whole round changes nothing. It doesn't share the work out, so
+**those listed first tend to work most.** And it changes one person at a time, so **changing several
+people together might leave fewer places short.**
+
 ## What's proved
 These hold for any rules and any roster, from when the files have been read until the answer is put
 into words. They don't say that a run finishes. What a rule means is defined in src/rules.stet, by
@@ -111,23 +153,37 @@ the days themselves and without counters.
   had them, and no sooner. A follow-up holds its duties back until they've been had, and after that
   only for a run that ends within the roster. Its full days are owed "when this run ends" just if a
   long enough run is under way. A `between` line gets the larger debt of its two directions.
+- **A filled line keeps what you wrote and obeys the rules,** including what's owed at the start. It
+  leads to a dead end only if every completion does, and is marked just then. Everyone who can be
+  completed is filled.
+- **Every shortage is told, and no false one.** Each day on which a need is short is in just one of
+  that need's shortages, with the right head count. They come in order of days, and days in a row
+  with the same count are joined. What a need means is defined in src/manning.stet.
+- **No one person could be filled in a better way,** by the four tests, with the others left as they
+  are. So nobody could leave fewer places short, except by a dead end that they can avoid.
 
-These are only tested, mostly by running both commands on random files with three to six duties, and
+These are only tested, mostly by running the commands on random files with three to six duties, and
 comparing what they print with a slow, plain reading of the rules:
 - Reading the two files, which includes finding where lines and comments end, turning a `between`
   line into its two directions, and refusing a line that isn't understood, repeats a name, has a
-  duty on both sides or is over a limit.
+  duty on both sides, is over a limit, is a second `prefer` or needs a day that's in nobody's roster.
 - Passing what was read to the proved code, the wording and layout of its answers, and exit codes.
+- That `fill` takes people in the file's order, which decides which draft you get, that its rounds
+  end, and that what it prints can be read again.
 - Earlier breaches, the two warnings on standard error, and the table's "first reached by" column.
 - That a past which goes back far enough is accepted, and that the program's checks on its own
   work, such as the one on merging, never do stop it.
 
 ## Size
 A crew member may have 10,000 days in all before the `|`, and 10,000 after it. A number in a rule
-may be up to 1,000,000. More is refused. Write numbers without commas, which count as spaces.
+may be up to 1,000,000, and a need may be for up to 10,000 people. More is refused. Write numbers
+without commas, which count as spaces.
 
 Beyond that there's no limit but memory. The example's table has 72 states, and planning a year with
 it for 1,000 people takes under a second. Debts that can run side by side multiply the states: a
 table of 1.3 million took 5 seconds and 1.2 GB. Blank days cost more with a large table: with
 147,000 states, a blank year took over half a second for each person. If the table has a dead end,
 each roster is worked through twice.
+
+With the example's rules, `fill` takes under a second for a year for 100 people. It works through
+each roster again in every round, so with a large table it takes several times as long as `options`.
