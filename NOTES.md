@@ -1,7 +1,12 @@
 # Notes
 
 ## Open questions
-There are none.
+1. **May `next` keep more than 28 days where it has to?** The ticket puts `fresh` before 28 days that
+   don't go back far enough. Under `after night take 30 rest before day`, that would turn
+   `night, 28 rest` into `fresh, 28 rest`, and forget 2 days of rest, against rule 4. It would also
+   shorten a run that a rule is still counting, and so change the offers, against rules 2 and 3.
+   Those rules win. For just such a person, `next` keeps the fewest days that lose nothing. If that's
+   over 10,000, which `options` would refuse, it prints nothing and exits with 2.
 
 ## Rules that must always hold
 1. The table accepts exactly the rosters that my written rules accept.
@@ -16,6 +21,9 @@ There are none.
    start. It leads to a dead end only if every completion does.
 9. `fill` tells me of every shortage, and of no false one.
 10. No one person could be filled another way, within rule 8, to leave fewer places short.
+11. `options` never refuses what `next` prints, with the same rules.
+12. `next` carries everyone over, and each new past is that person's own latest days, in order, with
+    none changed.
 
 ## Other rules that a user would notice
 - A roster may end with rest owed, or with a run that's still short of its `at least`. That passes
@@ -53,3 +61,11 @@ There are none.
   day in nobody's roster is reported only once every line has been read. The days of someone who
   can't be completed still count as a roster, there and for the longest one.
 - `fill` prints a name as `options` does, with U+FFFD in place of a control character, even a tab.
+- `next` prints names in that way too. If that makes two of them the same, the later one gets a
+  number after it, such as `(2)`, to keep rule 11.
+- To `next`, a day is a choice if what's written covers two or more duties, even if the rules allow
+  only one. So a group of one duty isn't a choice, and nor is `?` if there's only one duty.
+- If someone has both a choice and a short roster, `next` tells of their first choice.
+- Whether cutting a past loses anything is asked of each rule by itself. An earlier breach isn't kept
+  for its own sake, so it's no longer reported once it's cut. And a `fresh` that `next` adds in the
+  middle of a run can make `options` report that run as too short, which changes no offer.
