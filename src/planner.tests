@@ -41,6 +41,7 @@ test "the blamed rules are enough to stop the day that fails, and each is needed
 
   past = Past { is_from_fresh: true, days: model.random_days(edit rng, 4) }
   member = Member {
+    line: 1,
     name: "Ann",
     past,
     slots: List.filled_by(5, _ => model.random_duties(edit rng)),

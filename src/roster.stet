@@ -13,6 +13,7 @@ import ./words { Line, Mistake, Words }
 const max_days_on_a_side = 10_000
 
 pub data Member {
+  line: Int,
   name: Text,
   past: Past,
   slots: List<Duties>,  // The duties that each day of the roster could be given.
@@ -136,6 +137,7 @@ fn read_member(book: Rulebook, line: Line) -> Member {
   (before, some(planned)) = days.cut('|') else fail wrong_shape(line)
   if name.is_empty() { fail wrong_shape(line) }
   Member {
+    line: line.number,
     name: unicode.trim(name),
     past: read_past(book, Words(line.number, before)),
     slots: read_slots(book, Words(line.number, planned)),

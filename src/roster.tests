@@ -17,11 +17,12 @@ fn complaint(text: Str) -> Text {
 test "reads each member's past and slots" {
   expect crew_of("# March\nAnn Lee : 2 rest, NIGHT | 2 ?, rest work, day or rest\n\nBo:fresh|") == [
     Member {
+      line: 2,
       name: "Ann Lee",
       past: Past { is_from_fresh: false, days: [2, 2, 1] },
       slots: [[0, 1, 2], [0, 1, 2], [2], [0, 1], [0, 2]],
     },
-    Member { name: "Bo", past: Past { is_from_fresh: true, days: [] }, slots: [] },
+    Member { line: 4, name: "Bo", past: Past { is_from_fresh: true, days: [] }, slots: [] },
   ]
 }
 

@@ -1,0 +1,45 @@
+import ./rulebook
+
+fn crew_under(rule: Str, lines: Str) -> (List<Rule>, List<Member>) {
+  book = rulebook.parse("duties day night travel rest\noff means rest\n{rule}")
+  (book.rules, roster.parse(book, lines).crew)
+}
+
+// `days` has both sides of the |, and `expected` is the new past as it would be written.
+fn expect_past(rule: Str, days: Str, expected: Str) {
+  (rules, crew) = crew_under(rule, "Ann: {days}\nExpected: {expected} |")
+  expect pasts(rules, crew[..1]) == [crew[1].past]
+}
+
+const short_runs = "at most 3 day in a row"
+const trip = "between day and rest take 1 travel"
+
+test "the last 28 days are kept, and fresh stays only if none was cut" {
+  expect_past(short_runs, "fresh, 2 day | 24 rest, 2 day", "fresh, 2 day, 24 rest, 2 day")
+  expect_past(short_runs, "fresh, 3 day | 24 rest, 2 day", "2 day, 24 rest, 2 day")
+  expect_past(short_runs, "rest | day", "rest, day")
+  expect_past(short_runs, "fresh |", "fresh")
+  expect_past("", "|", "")
+}
+
+test "days that broke a rule are carried like any others" {
+  expect_past(short_runs, "fresh, 2 day | 3 day, rest", "fresh, 5 day, rest")
+}
+
+test "fresh goes before 28 days that don't go back far enough" {
+  expect_past(trip, "{each("", "fresh, ")}rest, travel, day, travel | 31 rest", "fresh, 28 rest")
+}
+
+fn complaint(lines: Str) -> Text {
+  (rules, crew) = crew_under("", lines)
+  _ = pasts(rules, crew) catch mistake { return "{mistake.line else 0}: {mistake.message}" }
+  "accepted"
+}
+
+test complaint {
+  "Ann: | off, day or day"             => "accepted"
+  "Ann: | 3 day\n\nBo: | day, 2 ?"     => "3: Bo has a choice of duties on day 2. Write the one that was worked"
+  "Ann: | day or rest\nBo: | 2 day"    => "1: Ann has a choice of duties on day 1. Write the one that was worked"
+  "Ann: | day\nBo: | 2 ?"              => "1: Ann has a roster of 1 day, shorter than the longest, which has 2"
+  "prefer rest\nAnn: | day\nBo: day |" => "3: Bo has a roster of 0 days, shorter than the longest, which has 1"
+}
