@@ -43,6 +43,12 @@ pub fn Past.settles(self, rule: Rule) -> Bool {
   true
 }
 
+// Returns true if a fresh start, `kept` days ago, would carry just what all of the days do.
+// Counting keeps counters in order, so if that's true of some days, it's true of more.
+pub fn Past.can_cut_to(self, kept: Size, rule: Rule) -> Bool {
+  @carried(rule) == counter.simplified(rule, counter.after(rule, @days.last_items(kept)))
+}
+
 // Returns how many days before the roster the rule was last broken, where the listed days prove it.
 pub fn Past.last_breach(self, rule: Rule) -> Size? {
   var lowest = Counter {}, highest = @highest_start(rule), days_ago: Size? = none

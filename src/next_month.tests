@@ -30,6 +30,36 @@ test "fresh goes before 28 days that don't go back far enough" {
   expect_past(trip, "{each("", "fresh, ")}rest, travel, day, travel | 31 rest", "fresh, 28 rest")
 }
 
+test "rest that's still owed after 28 days keeps the days that show it" {
+  rule = "after 3 night take 30 rest before day"
+  expect_past(rule, "fresh, 7 night | 28 rest", "3 night, 28 rest")
+  expect_past(rule, "fresh, 3 night | 29 rest", "fresh, 3 night, 29 rest")
+  expect_past(rule, "fresh, 7 night | 30 rest", "fresh, 28 rest")
+}
+
+test "a debt that a breach left unpaid doesn't lapse" {
+  expect_past(trip, "fresh, 14 day | 31 rest", "day, 31 rest")
+}
+
+test "a run isn't shortened while a rule is still counting it" {
+  rule = each("at most 35 day in a row", "at least 35 day in a row", "after 35 day take 2 rest")
+  expect_past(rule, "fresh, 5 rest | 28 day", "fresh, 28 day")
+  expect_past(rule, "fresh, 5 rest | 29 day", "fresh, 29 day")
+
+  // Without "fresh", 35 days of work could hide the rest that's owed for an earlier run.
+  expected = if rule.starts_with("after") { "fresh, 35 day" } else { "35 day" }
+  expect_past(rule, "fresh, 5 rest | 40 day", expected)
+}
+
+test "a past may keep 10,000 days, and is refused if it needs more" {
+  expect_past(trip, "fresh, 14 day | 9999 rest", "day, 9999 rest")
+  (rules, crew) = crew_under(trip, "Ann: fresh | 10000 rest\nBo: fresh, day | 10000 rest")
+  expect pasts(rules, crew) fails Mistake {
+    line: some(2),
+    message: "Bo would need more than 10,000 days before the |, to show what's owed or under way",
+  }
+}
+
 fn complaint(lines: Str) -> Text {
   (rules, crew) = crew_under("", lines)
   _ = pasts(rules, crew) catch mistake { return "{mistake.line else 0}: {mistake.message}" }

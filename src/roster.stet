@@ -10,7 +10,7 @@ import ./rulebook { Rulebook }
 import ./rules { Days, Duties }
 import ./words { Line, Mistake, Words }
 
-const max_days_on_a_side = 10_000
+pub const max_days_on_a_side = 10_000
 
 pub data Member {
   line: Int,
