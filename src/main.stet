@@ -3,23 +3,27 @@ import cli
 import io
 import system
 import ./compiler
-import ./fill_report
 import ./filler
 import ./lookup { Table }
+import ./next_month
 import ./options_report
 import ./planner
-import ./roster { RosterFile }
+import ./roster { RosterFile, max_days_on_a_side }
+import ./roster_report
 import ./rulebook { Rulebook }
 import ./table_report
 import ./words { Mistake }
 
 // Compiles crew work and rest rules into a table of the duties that may be taken next.
 type Command =
-  | table(rules: cli.File)                      // print the lookup table for a rules file
+  | table(rules: cli.File)  // print the lookup table for a rules file
   | options(rules: cli.File, roster: cli.File)  // show the duties that each blank day may have
-  | fill(rules: cli.File, roster: cli.File)     // fill the blank days to the manning that's needed
+  | fill(rules: cli.File, roster: cli.File)  // fill the blank days to the manning that's needed
+  | next(rules: cli.File, roster: cli.File, days: BlankDays)  // start the next roster from this one
 
 Command is cli.Cli
+
+type BlankDays = Int where 1 <= it <= max_days_on_a_side
 
 type Failure = bad_input(Text) | output_lost(Text)
 
@@ -82,9 +86,21 @@ fn print_filled(rules_file: cli.File, roster_file: cli.File) -> u8 {
   })
 
   draft = filler.fill(book.rules, book.duties.size, file.crew, file.needs, preferred)
-  print(fill_report.text(book, file.crew, file.needs, preferred, draft))
+  print(roster_report.filled_text(book, file.crew, file.needs, preferred, draft))
   warn(book, draft.plan.lookup)
   if draft.plan.is_anyone_stuck() or draft.is_short() { 1 } else { 0 }
+}
+
+fn print_next(rules_file: cli.File, roster_file: cli.File, days: BlankDays) -> u8 {
+  book = read_rules(rules_file)
+  file = read_roster(book, roster_file)
+  pasts = next_month.pasts(book.rules, file.crew) catch mistake {
+    fail located(roster_file, mistake)
+  }
+
+  print(roster_report.next_text(book, file, pasts, days))
+  warn(book, compiler.compile(book.rules, book.duties.size, [[]]))
+  0
 }
 
 fn run(command: Command) -> u8 {
@@ -92,6 +108,7 @@ fn run(command: Command) -> u8 {
     :table(rules_file) => print_table(rules_file)
     :options(rules_file, roster_file) => print_options(rules_file, roster_file)
     :fill(rules_file, roster_file) => print_filled(rules_file, roster_file)
+    :next(rules_file, roster_file, days) => print_next(rules_file, roster_file, days)
   }
 }
 

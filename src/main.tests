@@ -870,3 +870,115 @@ test "fill avoids or marks the dead ends that trying every way to go on finds" (
     return
   }
 }
+
+fn next(roster_text: [u8], days: Int) -> CommandResult {
+  write_file("roster", roster_text)
+  run_command("next rules roster {days}")
+}
+
+test "next keeps prefer, the needs without on, and the crew, as fill prints them" with scenarios {
+  crew = """
+    need 2 offshore
+    Anil: 7 rest, travel, 5 night | 2 night, travel, 2 rest, travel, 4 day  # asked for days
+    need 1 night on 1-4
+    Marlon: fresh, 2 rest | travel, 3 day, travel, 5 rest
+    prefer rest
+    need 1 day
+    # Short on 1: 0 of 1 day
+    """
+  expected = """
+    prefer rest
+    need 2 day or night
+    need 1 day
+    Anil: 7 rest, travel, 7 night, travel, 2 rest, travel, 4 day | 10 ?
+    Marlon: fresh, 2 rest, travel, 3 day, travel, 5 rest | 10 ?
+
+    """
+  with_rules(trinidad_rules, () => { expect next(crew, 10) == CommandResult { stdout: expected } })
+}
+
+test "next keeps 28 days, and puts fresh before them after long leave" with scenarios {
+  crew = """
+    prefer rest
+    Anil: fresh, 5 day | 9 day, travel, 12 rest, travel, 8 day
+    Ravi: 7 rest, travel, 7 night, travel, 6 rest | 3 rest, travel, 7 day, 7 night, travel, 12 rest
+    Ria: 7 rest, travel, 14 day, travel, rest | 31 rest
+    """
+  expected = """
+    prefer rest
+    Anil: 6 day, travel, 12 rest, travel, 8 day | 30 ?
+    Ravi: travel, 7 day, 7 night, travel, 12 rest | 30 ?
+    Ria: fresh, 28 rest | 30 ?
+
+    """
+  with_rules(trinidad_rules, () => { expect next(crew, 30) == CommandResult { stdout: expected } })
+}
+
+test "next adds from 1 to 10,000 blank days, and needs no prefer line" with scenarios {
+  with_rules(short_runs, () => {
+    expect next("Anil: fresh, 2 day | 24 rest, 2 day\nKeisha: fresh, 3 day | 24 rest, 2 day\n", 1)
+      == CommandResult {
+        stdout: "Anil: fresh, 2 day, 24 rest, 2 day | ?\nKeisha: 2 day, 24 rest, 2 day | ?\n",
+      }
+
+    expect next("Anil: fresh, 2 day | 3 day, rest\n", 10_000)
+      == CommandResult { stdout: "Anil: fresh, 5 day, rest | 10000 ?\n" }
+  })
+}
+
+test "next refuses any other number of days" with scenarios {
+  days = each("0", "10001", "-1", "1.5", "1e2", "1,000", "99999999999999999999", "month", "")
+  with_rules(short_runs, () => {
+    write_file("roster", "Anil: fresh | 2 day, rest\n")
+    outcome = run_command("next rules roster {days}")
+    expect outcome.exit_code == 2 and outcome.stdout == "" and outcome.stderr.contains("DAYS")
+  })
+}
+
+test "next refuses a day that's a choice, even if the rules allow only one duty" with scenarios {
+  days = each("day, offshore, day", "day, ?, rest")
+  message = "Keisha has a choice of duties on day 2. Write the one that was worked"
+  with_rules(trinidad_rules, () => {
+    expect next("Anil: fresh | 3 day\nKeisha: fresh | {days}\nMarlon: fresh | 3 ?\n", 30)
+      == CommandResult { exit_code: 2, stderr: "crew-rules: roster:2: {message}\n" }
+  })
+}
+
+test "next refuses a roster that's shorter than the longest" with scenarios {
+  message = "Anil has a roster of 3 days, shorter than the longest, which has 4"
+  with_rules(short_runs, () => {
+    expect next("prefer rest\nAnil: fresh | 2 day, rest\nKeisha: fresh | 2 rest, 2 day\n", 30)
+      == CommandResult { exit_code: 2, stderr: "crew-rules: roster:2: {message}\n" }
+  })
+}
+
+test "next refuses what options does, even in a part that it would drop" with scenarios {
+  crew = each("", "Ann: | 30 rest", "need 1 day on 3\nAnn: fresh | 2 day")
+  with_rules(short_runs, () => {
+    outcome = next(crew, 30)
+    expect outcome.exit_code == 2 and outcome == options(crew)
+  })
+}
+
+test "next warns of the rules, and carries someone into a dead end" with scenarios {
+  with_rules(clashing_rules, () => {
+    expect next("Ann: fresh | 2 night", 3)
+      == CommandResult { stdout: "Ann: fresh, 2 night | 3 ?\n", stderr: clash_warning }
+  })
+}
+
+test "rest that's owed from more than 28 days ago is still owed after next" with scenarios {
+  expected = """
+    Ann
+      Owed at the start: 2 days for line 2 (after night take 30 rest before day)
+      days  written  may take
+      1-2   ?        night or rest
+      3     ?        day or night or rest
+
+    """
+  with_rules("duties day night rest\nafter night take 30 rest before day", () => {
+    outcome = next("Ann: fresh | 3 night, 28 rest", 3)
+    expect outcome == CommandResult { stdout: "Ann: night, 28 rest | 3 ?\n" }
+    expect options(outcome.stdout) == CommandResult { stdout: expected }
+  })
+}

@@ -1,26 +1,43 @@
-// Writes a filled roster as a roster file, which can be edited and read again.
+// Writes a filled roster, or next month's, as a roster file, which can be edited and read again.
 import printf
+import ./carry_over { Past }
 import ./filler { Draft }
 import ./manning { DayRange, Need, Shortage }
-import ./roster { Member }
+import ./roster { Member, RosterFile }
 import ./rulebook { Rulebook }
 import ./rules { Duties, Duty }
 
-pub fn text(
+pub fn filled_text(
   book: Rulebook,
   crew: [Member],
   needs: [Need],
   preferred: Duties,
   draft: Draft,
 ) -> Text {
-  var file = "prefer {book.names_of(preferred)}\n"
-  for need in needs { file.add("{need_line(book, need)}\n") }
+  var file = manning_lines(book, needs, preferred)
   for index, member in crew { file.add("{member_line(book, member, draft, index)}\n") }
   for index, need in needs {
     for shortage in draft.shortages[index] { file.add("{shortage_line(book, need, shortage)}\n") }
   }
 
   file
+}
+
+// `pasts` has a new past for each of the old file's members.
+pub fn next_text(book: Rulebook, old_file: RosterFile, pasts: [Past], blank_days: Size) -> Text {
+  standing_needs = old_file.needs.filter(need => need.on is none)
+  var file = manning_lines(book, standing_needs, old_file.preferred)
+  for index, member in old_file.crew {
+    file.add("{opening_of(book, member.name, pasts[index])} {stretch(blank_days, "?")}\n")
+  }
+
+  file
+}
+
+fn manning_lines(book: Rulebook, needs: [Need], preferred: Duties?) -> Text {
+  var lines = if preferred is some(duties) { "prefer {book.names_of(duties)}\n" } else { "" }
+  for need in needs { lines.add("{need_line(book, need)}\n") }
+  lines
 }
 
 fn day_numbers(days: DayRange) -> Text {
@@ -37,10 +54,15 @@ fn shortage_line(book: Rulebook, need: Need, shortage: Shortage) -> Text {
   "# Short on {days}: {shortage.heads} of {need.people} {book.names_of(need.duties)}"
 }
 
+// Writes a member's line as far as the |.
+fn opening_of(book: Rulebook, name: Str, past: Past) -> Text {
+  var items = stretches(past.days, duty => book.duties[duty])
+  if past.is_from_fresh { items.insert(0, "fresh") }
+  "{printf.replace_control_chars(name)}:{side(items)} |"
+}
+
 fn member_line(book: Rulebook, member: Member, draft: Draft, index: Size) -> Text {
-  var past = stretches(member.past.days, duty => book.duties[duty])
-  if member.past.is_from_fresh { past.insert(0, "fresh") }
-  opening = "{printf.replace_control_chars(member.name)}:{side(past)} |"
+  opening = opening_of(book, member.name, member.past)
   if draft.plan.outcomes[index] is :stuck(day) {
     written = stretches(member.slots, slot => book.as_written(slot))
     return "{opening}{side(written)} # can't be completed: day {day + 1}"
@@ -53,9 +75,11 @@ fn member_line(book: Rulebook, member: Member, draft: Draft, index: Size) -> Tex
 
 // Joins like days in a row, as in "3 day".
 fn stretches<T: Equal + Copy>(days: [T], name: fn(T) -> Text) -> List<Text> {
-  days.chunks_by(day => day).map(same => {
-    if same.size == 1 { name(same[0]) } else { "{same.size} {name(same[0])}" }
-  })
+  days.chunks_by(day => day).map(same => stretch(same.size, name(same[0])))
+}
+
+fn stretch(days: Size, name: Str) -> Text {
+  if days == 1 { name } else { "{days} {name}" }
 }
 
 // Writes one side of the |, with a space before it unless it's empty.
