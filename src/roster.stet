@@ -123,7 +123,7 @@ fn day_number(digits: Str) -> Int? {
 }
 
 // Two names are the same if they have the same words, whatever their case.
-fn name_key(name: Str) -> Text {
+pub fn name_key(name: Str) -> Text {
   visible = unicode.split_where(name, unicode.is_default_ignorable).join("")
   unicode.name_key(unicode.words(visible.replace(",", " ")).join(" "))
 }
