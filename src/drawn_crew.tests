@@ -90,7 +90,7 @@ fn range_text(first: Int, last: Int) -> Text {
   if first == last { "{last}" } else { "{first}-{last}" }
 }
 
-fn joined(days: [Text]) -> List<Text> {
+pub fn joined(days: [Text]) -> List<Text> {
   days
     .chunks_by(day => day)
     .map(same => (if same.size > 1 { "{same.size} " } else { "" }) + same[0])

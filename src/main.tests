@@ -2,6 +2,7 @@
 import random
 import server/scenarios { CommandResult, run_command, write_file }
 import ./drawn_crew { DrawnCrew }
+import ./drawn_month
 import ./drawn_roster { DrawnMember }
 import ./drawn_rules { RulesFile }
 import ./model
@@ -989,5 +990,43 @@ test "next keeps names apart that would print alike" with scenarios {
   with_rules(short_runs, () => {
     expect next(crew, 1) == CommandResult { stdout: expected }
     expect options(expected).exit_code == 0
+  })
+}
+
+fn spell_past(file: RulesFile, is_from_fresh: Bool, days: [Duty]) -> Text {
+  var words = days.map(duty => file.names[duty])
+  if is_from_fresh { words.insert(0, "fresh") }
+  drawn_crew.joined(words).map(stretch => " {stretch}").join(",")
+}
+
+fn needs_fresh(file: RulesFile, days: [Duty]) -> Bool {
+  options("Ann:{spell_past(file, false, days)} |").exit_code == 2
+}
+
+test "next keeps the fewest days that lose nothing, and options answers as for all" (seed: u64)
+    with scenarios {
+  var rng = random.new(seed)
+  file = RulesFile.draw(edit rng)
+  day_count = rng.below(45)
+  with_rules(file.lines.join("\n"), () => {
+    var written = "", expected = "", reports = List<Text>()
+    for name in ["Ann", "Bo", "Cy"] {
+      member = drawn_month.draw_finished(edit rng, file, day_count)
+      was_fresh = rng.chance(0.5) or needs_fresh(file, member.past)
+      written.add("{name}: {if was_fresh { "fresh" } else { "" }} {member.spell(edit rng, file)}\n")
+
+      worked = member.past + member.slots.map(slot => slot[0])
+      kept = drawn_month.kept_days(file, worked)
+      is_fresh = (was_fresh and kept == worked) or needs_fresh(file, kept)
+      expected.add("{name}:{spell_past(file, is_fresh, kept)} | 2 ?\n")
+
+      uncut = DrawnMember { past: worked, slots: List.filled(2, file.all_duties()) }
+      reports.append(["{name}"] + uncut.debt_lines(file) + uncut.plan_lines(file))
+    }
+
+    expect next(written, 2)
+      == CommandResult { stdout: expected, stderr: run_command("table rules").stderr }
+    lines = unpadded_lines(options(expected).stdout)
+    expect lines.filter(line => not line.is_empty() and not line.starts_with("Broken")) == reports
   })
 }
