@@ -43,10 +43,25 @@ pub fn Past.settles(self, rule: Rule) -> Bool {
   true
 }
 
+// The rule judges each day of any roster in the same way after either list of days.
+pub spec fn judges_alike(rule: Rule, first: [Duty], second: [Duty]) -> Bool {
+  every roster: List<Duty> {
+    every day in 0..roster.size {
+      breaks(rule, first + roster, first.size + day)
+        == breaks(rule, second + roster, second.size + day)
+    }
+  }
+}
+
 // Returns true if a fresh start, `kept` days ago, would carry just what all of the days do.
 // Counting keeps counters in order, so if that's true of some days, it's true of more.
 pub fn Past.can_cut_to(self, kept: Size, rule: Rule) -> Bool {
-  @carried(rule) == counter.simplified(rule, counter.after(rule, @days.last_items(kept)))
+  claim if result { judges_alike(rule, @days, @days.last_items(kept)) }
+
+  latest = @days.last_items(kept)
+  if @carried(rule) != counter.simplified(rule, counter.after(rule, latest)) { return false }
+  proof alike_counters_judge_alike(rule, @days, latest)
+  true
 }
 
 // Returns how many days before the roster the rule was last broken, where the listed days prove it.

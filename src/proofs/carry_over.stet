@@ -91,6 +91,31 @@ proof fn meeting_is_enough(past: Past, rule: Rule, highest: Counter) {
   }
 }
 
+proof fn alike_counters_judge_alike(rule: Rule, first: [Duty], second: [Duty]) {
+  require counter.simplified(rule, counter.replay(rule, Counter {}, first, first.size))
+    == counter.simplified(rule, counter.replay(rule, Counter {}, second, second.size))
+  claim judges_alike(rule, first, second)
+
+  prove every roster: List<Duty> {
+    every day in 0..roster.size {
+      breaks(rule, first + roster, first.size + day)
+        == breaks(rule, second + roster, second.size + day)
+    }
+  } by {
+    counter.replay_joined(rule, Counter {}, first, roster, day)
+    counter.replay_joined(rule, Counter {}, second, roster, day)
+    counter.alike_counters_stay_alike(
+      rule,
+      counter.replay(rule, Counter {}, first, first.size),
+      counter.replay(rule, Counter {}, second, second.size),
+      roster,
+      day,
+    )
+    counter.matches_rule(rule, first + roster, first.size + day)
+    counter.matches_rule(rule, second + roster, second.size + day)
+  }
+}
+
 // The runs that ended before the roster ask for just what the counter says is owed.
 proof fn earlier_runs_leave_the_counted_debt(
   follow_up: FollowUp,
