@@ -127,6 +127,8 @@ fn Partition.split_by(edit self, lookup: Table, duty: Duty, arrivals: Arrivals, 
 
   for index, target in targets {
     invariant @is_valid(lookup.rows.size) and @group_of == old @group_of
+
+    // The marked states are just those that lead into a target that's done.
     invariant every state: State {
       @is_marked(state) == leads_into(lookup, duty, state, targets[..index])
     }

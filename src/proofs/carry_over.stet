@@ -112,7 +112,6 @@ proof fn alike_counters_judge_alike(rule: Rule, first: [Duty], second: [Duty]) {
       day,
     )
     counter.matches_rule(rule, first + roster, first.size + day)
-    counter.matches_rule(rule, second + roster, second.size + day)
   }
 }
 
