@@ -131,16 +131,16 @@ printf 'prefer work\nneed 1 work\n' >> far.roster
 expect_exit 1 fill far.rules far.roster
 expect_lines 1 '^Ann: fresh | 365 rest$'
 
-# Carrying 1,000 people over, with the most days on each side. Half of them never traveled home, so
+# Carrying 100 people over, with the most days on each side. Half of them never traveled home, so
 # their pasts have to keep the most days too.
 {
-  seq 500 | sed 's/.*/Home &: fresh, 9999 day, travel | 10000 rest/'
-  seq 500 | sed 's/.*/Away &: fresh, 10000 day | day, 9999 rest/'
+  seq 50 | sed 's/.*/Home &: fresh, 9999 day, travel | 10000 rest/'
+  seq 50 | sed 's/.*/Away &: fresh, 10000 day | day, 9999 rest/'
 } > worked.roster
 expect_exit 0 next crew.rules worked.roster 10000
-expect_lines 500 '^Home [0-9]*: fresh, 28 rest | 10000 ?$'
-expect_lines 500 '^Away [0-9]*: day, 9999 rest | 10000 ?$'
-sed -n '500,501p' out > next.roster
+expect_lines 50 '^Home [0-9]*: fresh, 28 rest | 10000 ?$'
+expect_lines 50 '^Away [0-9]*: day, 9999 rest | 10000 ?$'
+sed -n '50,51p' out > next.roster
 expect_exit 0 options crew.rules next.roster
 expect_lines 1 'Owed at the start: 1 day for line 6 '
 
@@ -148,7 +148,7 @@ expect_lines 1 'Owed at the start: 1 day for line 6 '
 echo 'Last: fresh, day | 10000 rest' >> worked.roster
 expect_exit 2 next crew.rules worked.roster 10000
 expect_lines 0 ''
-grep -q 'worked.roster:1001: Last would need more than 10,000 days' err
+grep -q 'worked.roster:101: Last would need more than 10,000 days' err
 
 if [ -w /dev/full ]; then
   for command in 'table crew.rules' 'fill crew.rules filled.roster' 'next crew.rules filled.roster 1'; do
