@@ -61,8 +61,8 @@
   day in nobody's roster is reported only once every line has been read. The days of someone who
   can't be completed still count as a roster, there and for the longest one.
 - `fill` prints a name as `options` does, with U+FFFD in place of a control character, even a tab.
-- `next` prints names in that way too. If that makes two of them the same, the later one gets a
-  number after it, such as `(2)`, to keep rule 11.
+- `next` prints names in that way too. If that makes two of them the same, the later one gets its
+  place in the crew after it, such as `(2)`, to keep rule 11.
 - To `next`, a day is a choice if what's written covers two or more duties, even if the rules allow
   only one. So a group of one duty isn't a choice, and nor is `?` if there's only one duty.
 - If someone has both a choice and a short roster, `next` tells of their first choice.

@@ -2,14 +2,16 @@
 
 `crew-rules` compiles offshore work and rest rules into the smallest table of the duties that a crew
 member may take next, and uses it to show what can go on the blank days of a roster, or to fill them.
+At a month's end, it starts the next roster from the one that was worked.
 
     stet build
     tmp/main table examples/small.rules
     tmp/main options examples/trinidad.rules examples/march.roster
-    tmp/main fill examples/trinidad.rules examples/manned.roster
+    tmp/main fill examples/trinidad.rules examples/manned.roster > worked.roster
+    tmp/main next examples/trinidad.rules worked.roster 30
 
-It exits with 1 if someone's roster can't be completed or `fill` leaves a need short, with 2 for a
-mistake in a file or on the command line, and with 3 if its output was lost.
+It exits with 1 if `options` or `fill` can't complete someone's roster, or `fill` leaves a need short.
+It exits with 2 for a mistake in a file or on the command line, and with 3 if its output was lost.
 
 ## Rules
 
@@ -127,6 +129,46 @@ Each person, in the file's order, gets their best completion, by these tests in 
 **those listed first tend to work most.** And it changes one person at a time, so **changing several
 people together might leave fewer places short.**
 
+## Starting the next month
+`next RULES ROSTER DAYS` moves everyone's days across the `|`, and gives them `DAYS` blank days, from
+1 to 10,000. Say that you've filled examples/april.roster:
+
+    tmp/main fill examples/trinidad.rules examples/april.roster > worked.roster
+
+    prefer rest
+    need 1 day
+    need 1 night on 1-4
+    Anil: fresh, 5 day | 2 day, travel, 7 day, travel, 7 day, travel, 11 day
+    Keisha: 7 rest, travel, 10 day, travel, 4 rest | 9 rest, travel, day, travel, 5 rest, travel, day, travel, 10 rest
+    Marlon: 7 rest, travel, 2 night | 4 night, travel, 25 rest
+    # Short on 3: 0 of 1 day
+
+At the month's end, correct that file to what was really worked, and start May from it:
+
+    tmp/main next examples/trinidad.rules worked.roster 31 > may.roster
+
+    prefer rest
+    need 1 day
+    Anil: fresh, travel, 7 day, travel, 7 day, travel, 11 day | 31 ?
+    Keisha: 7 rest, travel, day, travel, 5 rest, travel, day, travel, 10 rest | 31 ?
+    Marlon: 2 night, travel, 25 rest | 31 ?
+
+That's ready for `options` or `fill`. It has any `prefer` line and the needs without `on`, and none
+of your comments.
+
+Each person's past and roster are joined, and the last 28 days are the new past, or all of them if
+there are fewer. Days that broke a rule are carried like any others. Your `fresh` stays if no day was
+cut. Otherwise it's left off, unless the days wouldn't go back far enough without it, as after long
+leave.
+
+**More than 28 days are kept where `fresh` would hide something:** a debt that's still unpaid, or the
+start of a run that a rule is still counting. You then get the fewest days that show it. With the
+example's rules, `fresh, 14 day | 31 rest` has no trip home, so it becomes `day, 31 rest`, and the
+travel is still owed. If that would take more than 10,000 days, the file is refused.
+
+`next` also refuses a file in which someone has a choice of duties on a day, such as `?`, or a roster
+that's shorter than the longest. It names the first such person's line.
+
 ## What's proved
 These hold for any rules and any roster, from when the files have been read until the answer is put
 into words. They don't say that a run finishes. What a rule means is defined in src/rules.stet, by
@@ -161,6 +203,13 @@ the days themselves and without counters.
   with the same count are joined. What a need means is defined in src/manning.stet.
 - **No one person could be filled in a better way,** by the four tests, with the others left as they
   are. So nobody could leave fewer places short, except by a dead end that they can avoid.
+- **`next` gives everyone a new past, which is their own latest days,** in order and unchanged: at
+  least 28, or all of them. It passes the checks that `options` makes of a past, since it goes back
+  far enough and has at most 10,000 days. That the printed file can be read again is only tested.
+- **Cutting a past loses nothing.** Each rule judges each day of any later roster just as it would
+  with none of the days cut.
+- **`next` accepts only finished rosters,** with one duty for each day, and all of the same length.
+  It accepts all of those in which nobody's past and roster come to more than 10,000 days.
 
 These are only tested, mostly by running the commands on random files with three to six duties, and
 comparing what they print with a slow, plain reading of the rules:
@@ -170,6 +219,8 @@ comparing what they print with a slow, plain reading of the rules:
 - Passing what was read to the proved code, the wording and layout of its answers, and exit codes.
 - That `fill` takes people in the file's order, which decides which draft you get, that its rounds
   end, and that what it prints can be read again.
+- That `next` keeps no more days than it has to, where it puts `fresh`, whose line it refuses, that it
+  carries `prefer` and the right needs over, and that `options` accepts what it prints.
 - Earlier breaches, the two warnings on standard error, and the table's "first reached by" column.
 - That a past which goes back far enough is accepted, and that the program's checks on its own
   work, such as the one on merging, never do stop it.
@@ -187,3 +238,6 @@ each roster is worked through twice.
 
 With the example's rules, `fill` takes under a second for a year for 100 people. It works through
 each roster again in every round, so with a large table it takes several times as long as `options`.
+
+With those rules, `next` takes well under a second for a month for 1,000 people. With 10,000 days on
+each side of the `|` for all of them, it took 6 seconds and 600 MB.

@@ -13,6 +13,7 @@ const small_rules: [u8] = embed "../examples/small.rules"
 const trinidad_rules: [u8] = embed "../examples/trinidad.rules"
 const march_roster: [u8] = embed "../examples/march.roster"
 const manned_roster: [u8] = embed "../examples/manned.roster"
+const april_roster: [u8] = embed "../examples/april.roster"
 
 // After a night, the next day would have to be both rest and travel.
 const clashing_rules = """
@@ -913,6 +914,21 @@ test "next keeps 28 days, and puts fresh before them after long leave" with scen
 
     """
   with_rules(trinidad_rules, () => { expect next(crew, 30) == CommandResult { stdout: expected } })
+}
+
+test "a month goes from fill to next, and back to fill, as in README.md" with scenarios {
+  expected = """
+    prefer rest
+    need 1 day
+    Anil: fresh, travel, 7 day, travel, 7 day, travel, 11 day | 31 ?
+    Keisha: 7 rest, travel, day, travel, 5 rest, travel, day, travel, 10 rest | 31 ?
+    Marlon: 2 night, travel, 25 rest | 31 ?
+
+    """
+  with_rules(trinidad_rules, () => {
+    expect next(fill(april_roster).stdout, 31) == CommandResult { stdout: expected }
+    expect fill(expected).exit_code == 0
+  })
 }
 
 test "next adds from 1 to 10,000 blank days, and needs no prefer line" with scenarios {
