@@ -171,15 +171,14 @@ that's shorter than the longest. It names the first such person's line.
 
 ## What's proved
 These hold for any rules and any roster, from when the files have been read until the answer is put
-into words. They don't say that a run finishes. What a rule means is defined in src/rules.stet, by
-the days themselves and without counters.
+into words. They don't say that the program finishes. They take every `fresh` as true, even one that
+`next` added. What a rule means is defined in src/rules.stet, by the days themselves.
 
-- **The table accepts exactly the rosters that the rules accept.** That's proved outright for the
-  counters and their combination. The merging is checked on every run, by a proved check that stops
-  the program if it ever joined states with different choices.
+- **The table accepts exactly the rosters that the rules accept.** One step, merging states, is
+  checked each time that a table is made. That check is proved, and stops the program if states with
+  different choices were merged. The other steps are proved outright.
 - **The table is the smallest possible.** No two of its states have the same future choices, and no
-  table with fewer states accepts the same rosters. That merging never keeps such states apart is
-  proved outright, and the rest relies on the check above.
+  table with fewer states accepts the same rosters. This relies on the same check.
 - **A duty is offered for a day if, and only if, the whole roster can be completed with it.** When
   days are joined into lines, each is in just one, with what was written and offered for that day.
 - **A duty is named as leading to a dead end if, and only if, it's offered and no completion with it
@@ -191,23 +190,27 @@ the days themselves and without counters.
 - **Rest owed at the start is never forgotten.** Each roster is judged together with the days before
   it, even if those broke a rule. Unless a line says `fresh`, it's only accepted if no earlier days
   could change which rosters are allowed.
-- **The days owed are those that the rules demand.** An `at least` rule lets a run end once it has
-  had them, and no sooner. A follow-up holds its duties back until they've been had, and after that
-  only for a run that ends within the roster. Its full days are owed "when this run ends" just if a
-  long enough run is under way. A `between` line gets the larger debt of its two directions.
+- **The days owed are those that the rules demand.** Under `at least`, they're the days that the run
+  still needs. Under `after` or `between`, those owed "at the start" must be had before any duty that
+  the rule holds back, and no more are needed until another run ends. Days are owed "when this run
+  ends" just if a long enough run is under way. A `between` line gets the larger debt of its two
+  directions.
 - **A filled line keeps what you wrote and obeys the rules,** including what's owed at the start. It
   leads to a dead end only if every completion does, and is marked just then. Everyone who can be
   completed is filled.
-- **Every shortage is told, and no false one.** Each day on which a need is short is in just one of
-  that need's shortages, with the right head count. They come in order of days, and days in a row
-  with the same count are joined. What a need means is defined in src/manning.stet.
+- **Every shortage is told, and no false one,** counting only the people who can be completed. Each
+  day on which a need is short is told once, with the right head count. Shortages come in order of
+  days, and days in a row with the same count are joined. What a need means is defined in
+  src/manning.stet.
 - **No one person could be filled in a better way,** by the four tests, with the others left as they
   are. So nobody could leave fewer places short, except by a dead end that they can avoid.
 - **`next` gives everyone a new past, which is their own latest days,** in order and unchanged: at
   least 28, or all of them. It passes the checks that `options` makes of a past, since it goes back
   far enough and has at most 10,000 days. That the printed file can be read again is only tested.
-- **Cutting a past loses nothing.** Each rule judges each day of any later roster just as it would
-  with none of the days cut.
+- **Cutting a past doesn't change which later rosters your rules allow.** That's only for the rules
+  that you gave to `next`. If you tighten them afterward, a `fresh` that it added can hide owed rest,
+  so change the rules first. It also doesn't cover reports of earlier breaches: a real one can be cut
+  off, and a run that was cut can be wrongly reported as too short.
 - **`next` accepts only finished rosters,** with one duty for each day, and all of the same length.
   It accepts all of those in which nobody's past and roster come to more than 10,000 days.
 
