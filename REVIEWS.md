@@ -64,3 +64,66 @@ Each of these follows a ticket, README.md or NOTES.md, but could hurt. The worst
    half a second". Filling a month for 30 people took 1 s.
 
 The open question in NOTES.md still needs an answer. `next` does what it says there.
+
+## 2027-01-08: a second look, as of a3f9c43
+The code is the same as in the review above, so its findings stand. I found no wrong table, warning,
+debt or blame. There are two more small bugs, both about names, and six more gaps. The first two gaps
+matter more than the bugs.
+
+### What I tried
+- About 20,000 random rules files against a model of my own: each cell of `table`, that no states
+  could be merged, "first reached by", and both warnings. With them, the days owed for 109,000 people,
+  and the day and lines blamed for 31,000 impossible rosters. All agreed.
+- About 48,000 pasts without `fresh`. None was accepted that should have been refused. About 400 were
+  refused needlessly, each for a rule that forbids nothing (see gap 3).
+- Links, pipes, a folder, odd file names, UTF-16, swapped and doubled files, the output of `table` and
+  `options` as input, closed or full outputs, slips in a roster line, and names in other scripts.
+- A company's rules in 8 orders (about 1 s each), yearly limits, and about 100 long, impossible
+  rosters under that company's rules (under 1 s each).
+- The gaps that README.md names for `fill`, and a year filled month by month against one filled at once.
+
+The cases below use examples/trinidad.rules, unless they say otherwise.
+
+### Bugs
+1. **A name that differs only in spacing can have a second line.**
+   - Input: `J.R. Singh: fresh | 7 night`, and then `J. R. Singh: fresh | ?`.
+   - Right answer: exit 2. NOTES.md allows a crew member one line, "whatever the name's case, spacing,
+     commas or invisible marks". If only extra spaces between words are meant, it should say so.
+   - What it did: `options` exited with 0, and planned two people. It also accepts `De Souza` with
+     `DeSouza`, and `O'Neil` with `O’Neil`, though NOTES.md promises nothing about apostrophes.
+2. **A duty's name is refused if it has a capital İ.**
+   - Input: a rules file of just `duties İzin rest`.
+   - Right answer: a table, as for `duties izin rest`. The name is all letters, as NOTES.md asks.
+   - What it did: it exited with 2, saying `expected a name, which begins with a letter`. It says the
+     same of `día` if the accent is stored as a separate mark, which looks no different.
+
+### For the owner to decide
+Each of these follows a ticket, README.md or NOTES.md, but could hurt. The worst is first.
+
+1. **Filling month by month leaves day 1 of most months short, even with plenty of people.** `fill`
+   leaves the spare people at rest on the last day, so they can't be offshore on the next. Take 40
+   people with `fresh, 2 rest | 31 ?`, and `prefer rest`, `need 1 day` and `need 1 night`, through
+   `fill` and `next` for January to December. Day 1 was short in 9 of the 11 later months. With 31 days
+   in every month, all 11 began with nobody offshore at all. The month before gives no warning. Filled
+   at once, the year is short only on its very first day. Should `fill` look past the month's end?
+2. **`fill` can give someone a year without a day of rest.** For those 40 people and `365 ?`, it gives
+   the first `travel, 7 day, travel, 7 day` and so on, with no rest, while 36 others get `365 rest`.
+   README.md says only that those listed first "tend to work most". It's within the example's rules,
+   since one day of travel ends a run offshore, and `fill` seeks that out. Anil's April in README.md
+   is the same. Should the example limit days of work in a row, travel included?
+3. **A rule that forbids nothing gets no warning.** `duties work rest` and `after 6 work take 1 rest`
+   read like "rest on the seventh day". But `after` waits for the run to end, so the table has one
+   state. With `prefer rest` and `need 1 work`, `fill` turns `fresh | 30 ?` into `30 work`, and exits
+   with 0. Should there be a warning, as there is for rules that forbid too much?
+4. **A count written after its duty goes to the next duty, across the comma.**
+   `Anil: 7 rest, travel, day 14, travel | 3 ?` is read as 1 day and 14 travel, which hides 7 days of
+   owed rest. With `prefer rest` and `need 1 day`, `fill` gives him `3 day`, and exits with 0. It shows
+   only in the reprinted past, or as a breach of the travel limit in `options`. Should a number just
+   before a comma be refused?
+5. **`fill` reports shortages that the crew could cover, even with three people.** Give P1, P2 and P3
+   `fresh, 2 rest | 30 ?`, with `prefer rest`, `need 1 day on 2-30` and `need 1 night on 2-30`. It
+   prints `# Short on 9: 0 of 1 night`. Write P2's days as `7 ?, day, 22 ?`, and nothing is short.
+   README.md warns of this, but the output doesn't, and could be read as a need for more people.
+6. **One long limit makes every command slow, however small the roster.** Add
+   `at most 180 work or rest in a row` to company.rules in test/run.sh. For just `A: fresh | 30 rest`,
+   `options` and `next` each took over 100 s and 4.4 GB. I stopped `table` at over 11 GB.
