@@ -1046,3 +1046,27 @@ test "next keeps the fewest days that lose nothing, and options answers as for a
     expect lines.filter(line => not line.is_empty() and not line.starts_with("Broken")) == reports
   })
 }
+
+// Each command that reads a roster has to refuse this one. `message` begins with the line's number.
+fn expect_refused(roster_text: Str, message: Str) {
+  write_file("roster", roster_text)
+  for command in ["options rules roster", "fill rules roster", "next rules roster 30"] {
+    expect run_command(command)
+      == CommandResult { exit_code: 2, stderr: "crew-rules: roster:{message}\n" }
+  }
+}
+
+test "a count that's written after its duty is refused" with scenarios {
+  days = each("7 rest, travel, day 14, travel | 3 ?", "fresh | rest 2 , ?")
+  with_rules(trinidad_rules, () => {
+    expect_refused("prefer rest\nneed 1 day\nAnil: {days}\n", "3: a number goes before its duty")
+  })
+}
+
+test "a comma may still follow a number in a rule, a need or a name" with scenarios {
+  crew = "prefer rest\nneed 1, day\nCrew 2, Anil: fresh,, 2 rest day, | 2 day, or rest,\n"
+  expected = "prefer rest\nneed 1 day\nCrew 2, Anil: fresh, 2 rest, day | 2 day\n"
+  with_rules("duties day rest\nat most 3, day in a row", () => {
+    expect fill(crew) == CommandResult { stdout: expected }
+  })
+}
