@@ -172,3 +172,45 @@ test "on takes one day or a range, and nothing else" {
   expect complaint_about("need 1 day on {days}")
     == "2: expected a day from 1 to 10,000, or a range such as 8-14, but found \"{days}\""
 }
+
+// Two of the duties end in a digit, and aren't numbers.
+test "days are read as written wherever the commas go, unless one follows a number" (seed: u64) {
+  var rng = random.new(seed)
+  book = rulebook.parse("duties rest shift2 crew-3")
+  gaps: List<Text> = [",", ", ", " ,", " \t , ", ",,"]
+  var sides = List<Text>(), days = List<Size>(), has_slip = false
+  for _ in 0..2 {
+    var side = ""
+    for _ in 0..rng.below(4) {
+      count = 1 + rng.below(3) * rng.below(10)
+      if count > 1 or rng.chance(0.3) {
+        gap = if rng.chance(0.3) { gaps[rng.below(gaps.size)] } else { " " }
+        side.add("{if rng.chance(0.2) { "+" } else { "" }}{count}{gap}")
+        if gap.has(',') { has_slip = true }
+      }
+
+      duty = rng.below(3)
+      side.add(book.duties[duty] + if rng.chance(0.5) { gaps[rng.below(gaps.size)] } else { " " })
+      days.grow_by(count, duty)
+    }
+
+    sides.push(side)
+  }
+
+  line = "Crew 2, Ann:{sides.join("|")}"
+  if has_slip {
+    expect parse(book, line) fails Mistake {
+      line: some(1),
+      message: "a number goes before its duty",
+    }
+  } else {
+    member = parse(book, line).crew[0]
+    expect member.past.days + member.slots.flat_map(slot => slot) == days
+  }
+}
+
+test "a number before a comma gets the same answer, whatever its size and whatever follows" {
+  days = "day {each("0", "-1", "14", "10001", "99999999999999999999")},{each("", "000 rest", " ?")}"
+  expect complaint(each("Ann: {days} | ?", "Ann: fresh | {days}"))
+    == "1: a number goes before its duty"
+}
