@@ -42,9 +42,12 @@ It exits with 2 for a mistake in a file or on the command line, and with 3 if it
 | `between offshore and rest take 1 travel` | Going either way needs at least 1 day of travel first. No duty may be on both sides. |
 
 Wherever a rule names a duty, it can name a group, or several with `or`. In both kinds of file, case
-and commas don't matter, and `#` begins a comment. If someone who keeps to the rules can be left with
-no duty at all, every command warns you and shows how. Otherwise, if they can reach a point after
-which some duty can never be taken, it warns of the first such row of the table:
+doesn't matter, and `#` begins a comment. Nor do commas matter, except after a number in a person's
+days.
+
+If someone who keeps to the rules can be left with no duty at all, every command warns you and shows
+how. Otherwise, if they can reach a point after which some duty can never be taken, it warns of the
+first such row of the table:
 
     warning: the rules never again allow day or travel or rest after: fresh, 1 night
 
@@ -82,6 +85,10 @@ If every way to complete it does, even with no days to plan, there's one line in
 
 The days owed for one line don't add up. If it has some owed at the start and some when this run
 ends, the count starts again when the run ends.
+
+A number goes before its duty. On either side of the `|`, one that's followed by a comma is refused,
+as in `day 14, travel`. **Without the comma, this slip can't be seen:** `day 14 travel` is read as
+1 day and then 14 of travel.
 
 The days before the `|` have to go back far enough to show what's owed, or the line is refused. Or
 begin them with `fresh`, which is your word that at that point nothing was owed and no run, even of
@@ -218,7 +225,8 @@ These are only tested, mostly by running the commands on random files with three
 comparing what they print with a slow, plain reading of the rules:
 - Reading the two files, which includes finding where lines and comments end, turning a `between`
   line into its two directions, and refusing a line that isn't understood, repeats a name, has a
-  duty on both sides, is over a limit, is a second `prefer` or needs a day that's in nobody's roster.
+  duty on both sides, has a comma after a count of days, is over a limit, is a second `prefer` or
+  needs a day that's in nobody's roster.
 - Passing what was read to the proved code, the wording and layout of its answers, and exit codes.
 - That `fill` takes people in the file's order, which decides which draft you get, that its rounds
   end, and that what it prints can be read again.
@@ -231,7 +239,7 @@ comparing what they print with a slow, plain reading of the rules:
 ## Size
 A crew member may have 10,000 days in all before the `|`, and 10,000 after it. A number in a rule
 may be up to 1,000,000, and a need may be for up to 10,000 people. More is refused. Write numbers
-without commas, which count as spaces.
+without commas.
 
 Beyond that there's no limit but memory. The example's table has 72 states, and planning a year with
 it for 1,000 people takes under a second. Debts that can run side by side multiply the states: a

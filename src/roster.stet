@@ -136,6 +136,12 @@ fn read_member(book: Rulebook, line: Line) -> Member {
   (name, some(days)) = line.text.cut(':') else fail wrong_shape(line)
   (before, some(planned)) = days.cut('|') else fail wrong_shape(line)
   if name.is_empty() { fail wrong_shape(line) }
+
+  // A comma counts as a space, so "day 14, travel" would be read as 14 days of travel.
+  if words.has_number_before_comma(before) or words.has_number_before_comma(planned) {
+    fail Mistake { line: line.number, message: "a number goes before its duty" }
+  }
+
   Member {
     line: line.number,
     name: unicode.trim(name),

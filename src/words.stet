@@ -24,6 +24,19 @@ pub fn lines(text: Str) -> List<Line> {
   found
 }
 
+pub fn has_number_before_comma(text: Str) -> Bool {
+  (before_last, some(_)) = text.cut_last(',') else return false
+  before_last.split(',').any(item => {
+    is_whole_number(unicode.split_suffix_where(unicode.trim(item), c => not c.is_space()).1)
+  })
+}
+
+// It may have a sign, and be of any size.
+fn is_whole_number(word: Str) -> Bool {
+  _ = word.parse_int() catch problem { return problem is not :malformed }
+  true
+}
+
 pub type Words { line: Int, words: List<Text>, at: Size = 0 }
 
 pub fn Words.new(line: Int, text: Str) -> Words {
