@@ -1070,3 +1070,47 @@ test "a comma may still follow a number in a rule, a need or a name" with scenar
     expect fill(crew) == CommandResult { stdout: expected }
   })
 }
+
+test "next keeps enough of a run that fresh doesn't make it look too short" with scenarios {
+  crew = """
+    Anil: fresh, 7 rest | rest, travel, 7 day, travel, 7 day, travel, 10 day
+    Keisha: fresh, day, travel | rest, travel, 7 day, travel, 7 day, travel, 10 day
+    Marlon: fresh, 7 rest | rest, travel, 7 day, travel, 18 rest
+    """
+  expected = """
+    Anil: fresh, 2 rest, travel, 7 day, travel, 7 day, travel, 10 day | 30 ?
+    Keisha: fresh, rest, travel, 7 day, travel, 7 day, travel, 10 day | 30 ?
+    Marlon: rest, travel, 7 day, travel, 18 rest | 30 ?
+
+    """
+  with_rules(trinidad_rules, () => {
+    expect next(crew, 30) == CommandResult { stdout: expected }
+
+    // Only Keisha's rest really was too short.
+    reports = options(expected).stdout
+    expect reports.split_text("\n\n").map(report => report.contains("Broken"))
+      == [false, true, false]
+  })
+}
+
+test "next stops adding days once they need no fresh" with scenarios {
+  written_rules = """
+    duties day night rest
+    at least 3 day in a row
+    at least 6 day or night in a row
+    at least 5 rest in a row
+    after night take 3 rest before day
+    """
+  crew = """
+    Ravi: fresh, 9 rest, day | 26 day
+    Sita: 3 rest, day | 26 day
+    Dev: fresh, 9 day, night | 26 night
+    """
+  expected = """
+    Ravi: 3 rest, 27 day | 31 ?
+    Sita: 3 rest, 27 day | 31 ?
+    Dev: day, 27 night | 31 ?
+
+    """
+  with_rules(written_rules, () => { expect next(crew, 31) == CommandResult { stdout: expected } })
+}
