@@ -64,6 +64,13 @@ pub fn Past.can_cut_to(self, kept: Size, rule: Rule) -> Bool {
   true
 }
 
+// This one of the listed days broke the rule, whatever came before them.
+pub spec fn shows_breach(rule: Rule, is_from_fresh: Bool, days: [Duty], day: Int) -> Bool {
+  breaks(rule, days, day)
+    and (is_from_fresh
+      or every earlier: List<Duty> { breaks(rule, earlier + days, earlier.size + day) })
+}
+
 // Returns how many days before the roster the rule was last broken, where the listed days prove it.
 pub fn Past.last_breach(self, rule: Rule) -> Size? {
   var lowest = Counter {}, highest = @highest_start(rule), days_ago: Size? = none

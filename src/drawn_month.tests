@@ -2,7 +2,7 @@
 // after each cut. This calls none of the program's functions.
 import random { Rng }
 import ./drawn_roster { DrawnMember, draw_past }
-import ./drawn_rules { RulesFile }
+import ./drawn_rules { DrawnRule, RulesFile }
 import ./rules { Duty }
 
 // Some of the stretches are long, so that a debt can stay unpaid for more than 28 days.
@@ -24,8 +24,34 @@ fn are_judged_alike(file: RulesFile, first: [Duty], second: [Duty]) -> Bool {
   })))
 }
 
-pub fn kept_days(file: RulesFile, worked: [Duty]) -> List<Duty> {
-  var count = 28
-  while not are_judged_alike(file, worked, worked.last_items(count)) { count += 1 }
-  worked.last_items(count)
+pub data DrawnPast { is_fresh: Bool, days: List<Duty> }
+
+pub fn worked(member: DrawnMember, is_fresh: Bool) -> DrawnPast {
+  DrawnPast { is_fresh, days: member.past + member.slots.map(slot => slot[0]) }
+}
+
+// Without "fresh", a breach is shown only if no earlier days would excuse it.
+fn DrawnPast.shows_breach(self, file: RulesFile, rule: DrawnRule, days_ago: Size) -> Bool {
+  day = @days.size - days_ago
+  rule.forbids(@days[..day], @days[day])
+    and (@is_fresh or file.all_duties().all(duty => {
+      rule.forbids(List.filled(3, duty) + @days[..day], @days[day])
+    }))
+}
+
+pub fn makes_up_breach(file: RulesFile, whole: DrawnPast, kept: DrawnPast) -> Bool {
+  file.rules.any(rule => any days_ago in 1..kept.days.size + 1 {
+    kept.shows_breach(file, rule, days_ago) and not whole.shows_breach(file, rule, days_ago)
+  })
+}
+
+pub fn new_past(file: RulesFile, whole: DrawnPast, needs_fresh: fn([Duty]) -> Bool) -> DrawnPast {
+  for count in 28..whole.days.size {
+    days = whole.days.last_items(count)
+    if not are_judged_alike(file, whole.days, days) { continue }
+    kept = DrawnPast { is_fresh: needs_fresh(days), days }
+    if not makes_up_breach(file, whole, kept) { return kept }
+  }
+
+  whole
 }

@@ -2,7 +2,7 @@
 import random
 import server/scenarios { CommandResult, run_command, write_file }
 import ./drawn_crew { DrawnCrew }
-import ./drawn_month
+import ./drawn_month { DrawnPast }
 import ./drawn_roster { DrawnMember }
 import ./drawn_rules { RulesFile }
 import ./model
@@ -1019,31 +1019,57 @@ fn needs_fresh(file: RulesFile, days: [Duty]) -> Bool {
   options("Ann:{spell_past(file, false, days)} |").exit_code == 2
 }
 
+// Draws two more people to go with this member, and compares `next` with the model.
+fn expect_next_agrees(edit rng: random.Rng, file: RulesFile, first: DrawnMember) {
+  var written = "", expected = "", reports = List<Text>()
+  for index, name in ["Ann", "Bo", "Cy"] {
+    member = if index == 0 {
+      first
+    } else {
+      drawn_month.draw_finished(edit rng, file, first.slots.size)
+    }
+
+    was_fresh = rng.chance(0.5) or needs_fresh(file, member.past)
+    written.add("{name}: {if was_fresh { "fresh" } else { "" }} {member.spell(edit rng, file)}\n")
+
+    worked = drawn_month.worked(member, was_fresh)
+    kept = drawn_month.new_past(file, worked, days => needs_fresh(file, days))
+    expected.add("{name}:{spell_past(file, kept.is_fresh, kept.days)} | 2 ?\n")
+
+    uncut = DrawnMember { past: worked.days, slots: List.filled(2, file.all_duties()) }
+    reports.append(["{name}"] + uncut.debt_lines(file) + uncut.plan_lines(file))
+  }
+
+  expect next(written, 2)
+    == CommandResult { stdout: expected, stderr: run_command("table rules").stderr }
+  lines = unpadded_lines(options(expected).stdout)
+  expect lines.filter(line => not line.is_empty() and not line.starts_with("Broken")) == reports
+}
+
 test "next keeps the fewest days that lose nothing, and options answers as for all" (seed: u64)
     with scenarios {
   var rng = random.new(seed)
   file = RulesFile.draw(edit rng)
   day_count = rng.below(45)
-  with_rules(file.lines.join("\n"), () => {
-    var written = "", expected = "", reports = List<Text>()
-    for name in ["Ann", "Bo", "Cy"] {
+  member = drawn_month.draw_finished(edit rng, file, day_count)
+  with_rules(file.lines.join("\n"), () => expect_next_agrees(edit rng, file, member))
+}
+
+// Few drawn months would be misread with "fresh" before 28 days, so this draws until one is.
+test "next keeps the fewest days that make up no breach" (seed: u64) with scenarios {
+  var rng = random.new(seed)
+  scenarios.run(main, autostart: false, () => {
+    loop {
+      file = RulesFile.draw(edit rng)
+      day_count = rng.below(45)
       member = drawn_month.draw_finished(edit rng, file, day_count)
-      was_fresh = rng.chance(0.5) or needs_fresh(file, member.past)
-      written.add("{name}: {if was_fresh { "fresh" } else { "" }} {member.spell(edit rng, file)}\n")
-
-      worked = member.past + member.slots.map(slot => slot[0])
-      kept = drawn_month.kept_days(file, worked)
-      is_fresh = (was_fresh and kept == worked) or needs_fresh(file, kept)
-      expected.add("{name}:{spell_past(file, is_fresh, kept)} | 2 ?\n")
-
-      uncut = DrawnMember { past: worked, slots: List.filled(2, file.all_duties()) }
-      reports.append(["{name}"] + uncut.debt_lines(file) + uncut.plan_lines(file))
+      worked = drawn_month.worked(member, true)
+      usual = DrawnPast { is_fresh: true, days: worked.days.last_items(28) }
+      if not drawn_month.makes_up_breach(file, worked, usual) { continue }
+      write_file("rules", file.lines.join("\n"))
+      expect_next_agrees(edit rng, file, member)
+      if needs_fresh(file, usual.days) { return }
     }
-
-    expect next(written, 2)
-      == CommandResult { stdout: expected, stderr: run_command("table rules").stderr }
-    lines = unpadded_lines(options(expected).stdout)
-    expect lines.filter(line => not line.is_empty() and not line.starts_with("Broken")) == reports
   })
 }
 

@@ -1,5 +1,5 @@
 // Turns the days that a crew has worked into the pasts that their next roster starts from.
-import ./carry_over { Past, judges_alike }
+import ./carry_over { Past, judges_alike, shows_breach }
 import ./roster { Member, max_days_on_a_side }
 import ./rules { Duty, Rule }
 import ./words { Mistake }
@@ -27,6 +27,17 @@ spec fn stands_for(rules: [Rule], past: Past, days: [Duty]) -> Bool {
     and every rule in rules { past.settles(rule) and judges_alike(rule, days, past.days) }
 }
 
+// Each breach that the past shows is one that all of these days show, on the same date.
+spec fn makes_up_no_breach(rules: [Rule], past: Past, is_from_fresh: Bool, days: [Duty]) -> Bool {
+  every rule in rules {
+    every day in 0..past.days.size {
+      if shows_breach(rule, past.is_from_fresh, past.days, day) {
+        shows_breach(rule, is_from_fresh, days, days.size - past.days.size + day)
+      }
+    }
+  }
+}
+
 // Returns each member's new past. Fails for the first whose roster isn't finished, or else for the
 // first whose new past would be too long to read.
 pub fn pasts(rules: [Rule], crew: [Member]) -> List<Past> {
@@ -34,6 +45,12 @@ pub fn pasts(rules: [Rule], crew: [Member]) -> List<Past> {
   claim if succeeds {
     every index, member in crew {
       stands_for(rules, result[index], worked(member)) and result[index].days.size <= 10_000
+    }
+  }
+
+  claim if succeeds {
+    every index, member in crew {
+      makes_up_no_breach(rules, result[index], member.past.is_from_fresh, worked(member))
     }
   }
 
