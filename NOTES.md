@@ -1,12 +1,7 @@
 # Notes
 
 ## Open questions
-1. **May `next` keep more than 28 days where it has to?** The ticket puts `fresh` before 28 days that
-   don't go back far enough. Under `after night take 30 rest before day`, that would turn
-   `night, 28 rest` into `fresh, 28 rest`, and forget 2 days of rest, against rule 4. It would also
-   shorten a run that a rule is still counting, and so change the offers, against rules 2 and 3.
-   Those rules win. For just such a person, `next` keeps the fewest days that lose nothing. If that's
-   over 10,000, which `options` would refuse, it prints nothing and exits with 2.
+None.
 
 ## Rules that must always hold
 1. The table accepts exactly the rosters that my written rules accept.
@@ -24,6 +19,7 @@
 11. `options` never refuses what `next` prints, with the same rules.
 12. `next` carries everyone over, and each new past is that person's own latest days, in order, with
     none changed.
+13. `next` never makes up a breach.
 
 ## Other rules that a user would notice
 - A roster may end with rest owed, or with a run that's still short of its `at least`. That passes
@@ -67,5 +63,6 @@
   only one. So a group of one duty isn't a choice, and nor is `?` if there's only one duty.
 - If someone has both a choice and a short roster, `next` tells of their first choice.
 - Whether cutting a past loses anything is asked of each rule by itself. An earlier breach isn't kept
-  for its own sake, so it's no longer reported once it's cut. And a `fresh` that `next` adds in the
-  middle of a run can make `options` report that run as too short, which changes no offer.
+  for its own sake, so it's no longer reported once it's cut.
+- A line shows a breach only if no earlier days could excuse it. So without `fresh`, a run that
+  begins on the first listed day is never too short.

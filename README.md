@@ -171,7 +171,12 @@ leave.
 **More than 28 days are kept where `fresh` would hide something:** a debt that's still unpaid, or the
 start of a run that a rule is still counting. You then get the fewest days that show it. With the
 example's rules, `fresh, 14 day | 31 rest` has no trip home, so it becomes `day, 31 rest`, and the
-travel is still owed. If that would take more than 10,000 days, the file is refused.
+travel is still owed.
+
+**More are also kept where `fresh` would make up a breach,** by cutting a run so that it looks too
+short. If the last 28 days begin with the end of a week's rest, and need `fresh`, the past begins
+`fresh, 2 rest` and not `fresh, rest`. You get the fewest days that lose nothing, and show no breach
+on a day where your old line shows none of that rule. If that's over 10,000, the file is refused.
 
 `next` also refuses a file in which someone has a choice of duties on a day, such as `?`, or a roster
 that's shorter than the longest. It names the first such person's line.
@@ -216,8 +221,10 @@ into words. They don't say that the program finishes. They take every `fresh` as
   far enough and has at most 10,000 days. That the printed file can be read again is only tested.
 - **Cutting a past doesn't change which later rosters your rules allow.** That's only for the rules
   that you gave to `next`. If you tighten them afterward, a `fresh` that it added can hide owed rest,
-  so change the rules first. It also doesn't cover reports of earlier breaches: a real one can be cut
-  off, and a run that was cut can be wrongly reported as too short.
+  so change the rules first.
+- **`next` never makes up a breach.** Each one that a new past shows is one that your old line shows,
+  of the same rule on the same date. And `options` only reports an earlier breach that the line shows.
+  A real one can still be cut off.
 - **`next` accepts only finished rosters,** with one duty for each day, and all of the same length.
   It accepts all of those in which nobody's past and roster come to more than 10,000 days.
 
@@ -232,7 +239,8 @@ comparing what they print with a slow, plain reading of the rules:
   end, and that what it prints can be read again.
 - That `next` keeps no more days than it has to, where it puts `fresh`, whose line it refuses, that it
   carries `prefer` and the right needs over, and that `options` accepts what it prints.
-- Earlier breaches, the two warnings on standard error, and the table's "first reached by" column.
+- That `options` finds each rule's latest earlier breach, the two warnings about the rules, and the
+  table's "first reached by" column.
 - That a past which goes back far enough is accepted, and that the program's checks on its own
   work, such as the one on merging, never do stop it.
 

@@ -71,19 +71,66 @@ pub spec fn shows_breach(rule: Rule, is_from_fresh: Bool, days: [Duty], day: Int
       or every earlier: List<Duty> { breaks(rule, earlier + days, earlier.size + day) })
 }
 
-// Returns how many days before the roster the rule was last broken, where the listed days prove it.
-pub fn Past.last_breach(self, rule: Rule) -> Size? {
-  var lowest = Counter {}, highest = @highest_start(rule), days_ago: Size? = none
-  for index, duty in @days {
-    if not counter.allows(rule, lowest, duty) and not counter.allows(rule, highest, duty) {
-      days_ago = @days.size - index
+// Returns whether each of the listed days is shown to have broken the rule.
+fn Past.breaches(self, rule: Rule) -> List<Bool> {
+  claim result.size == @days.size
+  claim every day, is_shown in result { is_shown == shows_breach(rule, @is_from_fresh, @days, day) }
+
+  var lowest = Counter {}, highest = @highest_start(rule), shown = List<Bool>()
+  for day, duty in @days {
+    invariant lowest == counter.replay(rule, Counter {}, @days, day)
+    invariant highest == counter.replay(rule, @highest_start(rule), @days, day)
+    invariant shown.size == day and every done in 0..day {
+      shown[done] == shows_breach(rule, @is_from_fresh, @days, done)
     }
 
+    proof two_starts_show_breaches(self, rule, @highest_start(rule), day)
+    shown.push(not counter.allows(rule, lowest, duty) and not counter.allows(rule, highest, duty))
     lowest = counter.step(rule, lowest, duty)
     highest = counter.step(rule, highest, duty)
   }
 
-  days_ago
+  shown
+}
+
+// Returns how many days before the roster the rule was last broken, where the listed days prove it.
+pub fn Past.last_breach(self, rule: Rule) -> Size? {
+  claim if result is some(days_ago) {
+    shows_breach(rule, @is_from_fresh, @days, @days.size - days_ago)
+  }
+
+  day = try @breaches(rule).find_last_where(is_shown => is_shown)
+  @days.size - day
+}
+
+// Returns whether a fresh start on each day would make a run look too short, where all of the
+// listed days don't show that it was. No other kind of rule can be broken by leaving days out.
+pub fn Past.false_starts(self, least: Run) -> List<Bool> {
+  claim result.size == @days.size
+  claim every start, is_false in result { is_false or @can_start_fresh(:at_least(least), start) }
+
+  shown = @breaches(:at_least(least))
+  var is_false = List.filled(@days.size, false), run_end = @days.size
+  for day, duty in reverse @days {
+    invariant day <= run_end <= @days.size and has_run(least.duties, @days, run_end, run_end - day)
+    invariant run_end == @days.size or not least.duties.has(@days[run_end])
+    invariant every start in day..@days.size {
+      is_false[start] or @can_start_fresh(:at_least(least), start)
+    }
+
+    if not least.duties.has(duty) { run_end = day }
+    is_false[day] = day < run_end < @days.size and run_end - day < least.days and not shown[run_end]
+    proof only_the_first_run_is_cut(self, least, day, run_end)
+  }
+
+  is_false
+}
+
+// A fresh start on this day would show no breach that all of the listed days don't.
+pub spec fn Past.can_start_fresh(self, rule: Rule, start: Int) -> Bool {
+  0 <= start <= @days.size and every day in 0..@days.size - start {
+    if breaks(rule, @days[start..], day) { shows_breach(rule, @is_from_fresh, @days, start + day) }
+  }
 }
 
 // These don't add up, since the count starts again when the current run ends.

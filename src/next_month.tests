@@ -60,6 +60,27 @@ test "a past may keep 10,000 days, and is refused if it needs more" {
   }
 }
 
+test "a run that has ended keeps the days that its rule asks for, up to 10,000 in all" {
+  // No day shows whether a trip is owed, so any cut needs "fresh".
+  rule = "at least 9990 day in a row\nafter night take 1 travel before day"
+  expect_past(rule, "fresh, 10000 day | 10 rest", "fresh, 9990 day, 10 rest")
+  (rules, crew) = crew_under(rule, "Ann: fresh, 10000 day | 11 rest")
+  expect pasts(rules, crew) fails Mistake {
+    line: some(1),
+    message: "Ann would need more than 10,000 days before the |, to show what's owed or under way",
+  }
+}
+
+test "going back for one run can cut into another, which is then kept too" {
+  rule = "at least 3 day or night in a row\nat least 4 night or travel in a row\n"
+    + "after 9 night take 40 rest before day"
+  expect_past(
+    rule,
+    "fresh, 9 travel, 2 night | day, 27 rest",
+    "fresh, 2 travel, 2 night, day, 27 rest",
+  )
+}
+
 fn complaint(lines: Str) -> Text {
   (rules, crew) = crew_under("", lines)
   _ = pasts(rules, crew) catch mistake { return "{mistake.line else 0}: {mistake.message}" }

@@ -48,7 +48,9 @@ pub fn parse(book: Rulebook, text: Str) -> RosterFile {
 
   claim if succeeds {
     every member in result.crew {
-      every rule in book.rules { member.past.is_enough_for(rule) }
+      every rule in book.rules {
+        member.past.settles(rule) and member.past.is_enough_for(rule)
+      }
     }
   }
 
@@ -153,7 +155,7 @@ fn read_member(book: Rulebook, line: Line) -> Member {
 fn read_past(book: Rulebook, take line: Words) -> Past {
   claim if succeeds { result.days.size <= max_days_on_a_side }
   claim if succeeds {
-    every rule in book.rules { result.is_enough_for(rule) }
+    every rule in book.rules { result.settles(rule) and result.is_enough_for(rule) }
   }
 
   var past = Past { is_from_fresh: line.accept("fresh"), days: [] }

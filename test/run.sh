@@ -150,6 +150,12 @@ expect_exit 2 next crew.rules worked.roster 10000
 expect_lines 0 ''
 grep -q 'worked.roster:101: Last would need more than 10,000 days' err
 
+# With "fresh" before them, any fewer than 10,000 days would make this run look too short.
+printf 'duties day night rest\nat least 9999 day in a row\nafter night take 2 rest\n' > hitch.rules
+seq 100 | sed 's/.*/Member &: fresh, 10000 day | 9999 day, rest/' > hitch.roster
+expect_exit 0 next hitch.rules hitch.roster 10000
+expect_lines 100 '^Member [0-9]*: fresh, 9999 day, rest | 10000 ?$'
+
 if [ -w /dev/full ]; then
   for command in 'table crew.rules' 'fill crew.rules filled.roster' 'next crew.rules filled.roster 1'; do
     code=0

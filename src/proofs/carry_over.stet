@@ -115,6 +115,30 @@ proof fn alike_counters_judge_alike(rule: Rule, first: [Duty], second: [Duty]) {
   }
 }
 
+// Counting from a later day gives a counter that's no higher.
+pub proof fn more_days_lose_nothing(whole: Past, rule: Rule, fewer: Size, more: Size) {
+  require fewer <= more <= whole.days.size and whole.can_cut_to(fewer, rule)
+  claim judges_alike(rule, whole.days, whole.days.last_items(more))
+
+  highest = Past { is_from_fresh: false, days: [] }.highest_start(rule)
+  cut = whole.days[..whole.days.size - more]
+  added = whole.days[whole.days.size - more..whole.days.size - fewer]
+  latest = whole.days.last_items(fewer)
+  prove whole.days == cut + added + latest and whole.days.last_items(more) == added + latest
+  after_cut = counter.replay(rule, Counter {}, cut, cut.size)
+  low = counter.replay(rule, Counter {}, added, added.size)
+  high = counter.replay(rule, after_cut, added, added.size)
+  replay_stays_below(rule, highest, Counter {}, cut, cut.size)
+  replay_stays_below(rule, highest, after_cut, added, added.size)
+  replay_keeps_order(rule, highest, Counter {}, after_cut, added, added.size)
+  replay_keeps_order(rule, highest, Counter {}, low, latest, latest.size)
+  replay_keeps_order(rule, highest, low, high, latest, latest.size)
+  counter.replay_joined(rule, Counter {}, cut, added, added.size)
+  counter.replay_joined(rule, Counter {}, cut + added, latest, latest.size)
+  counter.replay_joined(rule, Counter {}, added, latest, latest.size)
+  alike_counters_judge_alike(rule, whole.days, whole.days.last_items(more))
+}
+
 // The runs that ended before the roster ask for just what the counter says is owed.
 proof fn earlier_runs_leave_the_counted_debt(
   follow_up: FollowUp,
@@ -131,4 +155,137 @@ proof fn earlier_runs_leave_the_counted_debt(
     }
 
   counter.replay_counts_debt(follow_up, past, past.size)
+}
+
+// A past that goes back far enough still does once more days have been added to it.
+pub proof fn later_days_stay_settled(rule: Rule, past: Past, later: [Duty], whole: Past) {
+  require past.settles(rule)
+  require whole.is_from_fresh == past.is_from_fresh and whole.days == past.days + later
+  claim whole.settles(rule)
+
+  highest = past.highest_start(rule)
+  counter.replay_joined(rule, Counter {}, past.days, later, later.size)
+  counter.replay_joined(rule, highest, past.days, later, later.size)
+  if later.size > 0 {
+    counter.alike_counters_stay_alike(
+      rule,
+      counter.replay(rule, Counter {}, past.days, past.days.size),
+      counter.replay(rule, highest, past.days, past.days.size),
+      later,
+      later.size - 1,
+    )
+  }
+}
+
+// The day ends a run that began with the first listed day, under a rule that wants it longer.
+spec fn may_be_excused(rule: Rule, days: [Duty], day: Int) -> Bool {
+  rule is :at_least(least) and has_run(least.duties, days, day, day)
+}
+
+proof fn breach_stays(rule: Rule, earlier: [Duty], days: [Duty], day: Int) {
+  claim if breaks(rule, days, day) and not may_be_excused(rule, days, day) {
+    breaks(rule, earlier + days, earlier.size + day)
+  }
+
+  if rule is :follow_up(follow_up) and 0 <= day < days.size {
+    prove every end in 0..day + 1 {
+      days_had(follow_up.owed, earlier + days, earlier.size + end, earlier.size + day)
+        == days_had(follow_up.owed, days, end, day)
+    }
+
+    prove every end in 0..day + 1 {
+      if ends_run(follow_up.run, days, end) {
+        ends_run(follow_up.run, earlier + days, earlier.size + end)
+      }
+    }
+  }
+}
+
+proof fn only_a_first_run_is_excused(rule: Rule, is_from_fresh: Bool, days: [Duty], day: Int) {
+  claim shows_breach(rule, is_from_fresh, days, day)
+    == (breaks(rule, days, day) and (is_from_fresh or not may_be_excused(rule, days, day)))
+
+  if not breaks(rule, days, day) { return }
+  if may_be_excused(rule, days, day) {
+    excuse: List<Duty> = List.filled(rule.run().days, days[0])
+    prove not breaks(rule, excuse + days, excuse.size + day)
+  } else {
+    prove every earlier: List<Duty> { breaks(rule, earlier + days, earlier.size + day) } by {
+      breach_stays(rule, earlier, days, day)
+    }
+  }
+}
+
+proof fn highest_start_lasts_one_run(least: Run, highest: Counter, days: [Duty], day: Int) {
+  require is_highest(:at_least(least), highest) and 0 <= day <= days.size
+  claim counter.replay(:at_least(least), highest, days, day)
+    == if has_run(least.duties, days, day, day) {
+      highest
+    } else {
+      counter.replay(:at_least(least), Counter {}, days, day)
+    }
+
+  if day > 0 { highest_start_lasts_one_run(least, highest, days, day - 1) }
+}
+
+proof fn two_starts_show_breaches(past: Past, rule: Rule, highest: Counter, day: Int) {
+  require 0 <= day < past.days.size
+  require if past.is_from_fresh { highest == Counter {} } else { is_highest(rule, highest) }
+  claim shows_breach(rule, past.is_from_fresh, past.days, day)
+    == (not counter.allows(rule, counter.replay(rule, Counter {}, past.days, day), past.days[day])
+      and not counter.allows(rule, counter.replay(rule, highest, past.days, day), past.days[day]))
+
+  counter.matches_rule(rule, past.days, day)
+  if past.is_from_fresh { return }
+  only_a_first_run_is_excused(rule, false, past.days, day)
+  if rule is :at_least(least) {
+    highest_start_lasts_one_run(least, highest, past.days, day)
+  } else {
+    replay_keeps_order(rule, highest, Counter {}, highest, past.days, day)
+  }
+}
+
+// A breach that the days from `start` on show, and that nothing could excuse, is shown by them all.
+proof fn later_breach_is_shown(past: Past, rule: Rule, start: Int, day: Int) {
+  require 0 <= start <= past.days.size
+  claim if breaks(rule, past.days[start..], day)
+      and not may_be_excused(rule, past.days[start..], day) {
+    shows_breach(rule, past.is_from_fresh, past.days, start + day)
+  }
+
+  breach_stays(rule, past.days[..start], past.days[start..], day)
+  prove past.days[..start] + past.days[start..] == past.days
+  only_a_first_run_is_excused(rule, past.is_from_fresh, past.days, start + day)
+}
+
+proof fn only_the_first_run_is_cut(past: Past, least: Run, start: Int, end: Int) {
+  require 0 <= start <= end <= past.days.size and has_run(least.duties, past.days, end, end - start)
+  require end == past.days.size or not least.duties.has(past.days[end])
+  claim past.can_start_fresh(:at_least(least), start)
+    or (start < end < past.days.size
+      and end - start < least.days
+      and not shows_breach(:at_least(least), past.is_from_fresh, past.days, end))
+
+  prove every day in 0..past.days.size - start {
+    if breaks(:at_least(least), past.days[start..], day) {
+      shows_breach(:at_least(least), past.is_from_fresh, past.days, start + day)
+        or (start + day == end and 0 < day < least.days)
+    }
+  } by {
+    later_breach_is_shown(past, :at_least(least), start, day)
+  }
+}
+
+// A cut can only make up a breach with "fresh" before it, and then only of an "at least" rule.
+pub proof fn cut_shows_no_more(whole: Past, rule: Rule, start: Int, cut: Past) {
+  require 0 <= start <= whole.days.size and cut.days == whole.days[start..]
+  require if cut.is_from_fresh and rule is :at_least(_) { whole.can_start_fresh(rule, start) }
+  claim every day in 0..cut.days.size {
+    if shows_breach(rule, cut.is_from_fresh, cut.days, day) {
+      shows_breach(rule, whole.is_from_fresh, whole.days, start + day)
+    }
+  } by {
+    only_a_first_run_is_excused(rule, cut.is_from_fresh, cut.days, day)
+    later_breach_is_shown(whole, rule, start, day)
+  }
 }
