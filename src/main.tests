@@ -1109,10 +1109,11 @@ test "next keeps enough of a run that fresh doesn't make it look too short" with
     Marlon: rest, travel, 7 day, travel, 18 rest | 30 ?
 
     """
-  with_rules(trinidad_rules, () => {
-    expect next(crew, 30) == CommandResult { stdout: expected }
 
-    // Only Keisha's rest really was too short.
+  // Only Keisha's rest really was too short.
+  stderr = "warning: Keisha broke line 8 (at least 2 rest in a row) on day 2\n"
+  with_rules(trinidad_rules, () => {
+    expect next(crew, 30) == CommandResult { stdout: expected, stderr }
     reports = options(expected).stdout
     expect reports.split_text("\n\n").map(report => report.contains("Broken"))
       == [false, true, false]
@@ -1139,4 +1140,39 @@ test "next stops adding days once they need no fresh" with scenarios {
 
     """
   with_rules(written_rules, () => { expect next(crew, 31) == CommandResult { stdout: expected } })
+}
+
+test "next warns of each rule that someone broke in the month, cut or not" with scenarios {
+  crew = """
+    Anil: 7 rest, travel, 14 day | day, travel, 10 rest, travel, 5 day, travel, 11 rest
+    Ria: 7 rest, travel, 6 day, 6 night | 4 night, travel, 10 rest, travel, 14 day
+    """
+  stdout = """
+    Anil: 10 rest, travel, 5 day, travel, 11 rest | 30 ?
+    Ria: 2 night, travel, 10 rest, travel, 14 day | 30 ?
+
+    """
+  stderr = """
+    warning: Anil broke line 5 (at most 14 offshore in a row) on day 1
+    warning: Ria broke line 5 (at most 14 offshore in a row) on day 3
+    warning: Ria broke line 6 (at most 7 night in a row) on day 2
+
+    """
+  with_rules(trinidad_rules, () => { expect next(crew, 30) == CommandResult { stdout, stderr } })
+}
+
+test "a breach is told after the rules' warning, with the name as it's printed" with scenarios {
+  with_rules(clashing_rules, () => {
+    expect next("A\u{1b}[31mnn: fresh, 3 night, travel | 3 night", 1).stderr
+      == clash_warning
+        + "warning: A\u{fffd}[31mnn broke line 2 (at most 2 night in a row) on day 3\n"
+  })
+}
+
+test "a file that next refuses gets no warning of a breach" with scenarios {
+  message = "Bo has a choice of duties on day 4. Write the one that was worked"
+  with_rules(short_runs, () => {
+    expect next("Ann: fresh | 4 day\nBo: fresh | 3 rest, ?", 30)
+      == CommandResult { exit_code: 2, stderr: "crew-rules: roster:2: {message}\n" }
+  })
 }
