@@ -1,5 +1,5 @@
-// Random finished months, and the days that `next` should keep of each, found by trying the rules
-// after each cut. This calls none of the program's functions.
+// Random finished months, and what `next` should keep and tell of each, found by trying the rules
+// on each day and after each cut. This calls none of the program's functions.
 import random { Rng }
 import ./drawn_roster { DrawnMember, draw_past }
 import ./drawn_rules { DrawnRule, RulesFile }
@@ -54,4 +54,19 @@ pub fn new_past(file: RulesFile, whole: DrawnPast, needs_fresh: fn([Duty]) -> Bo
   }
 
   whole
+}
+
+// Returns a line for each rule that one of the last `day_count` days broke.
+pub fn DrawnPast.warnings(self, file: RulesFile, name: Str, day_count: Size) -> Text {
+  var lines = ""
+  start = @days.size - day_count
+  for rule in file.rules {
+    broken =
+      List.filled_by(day_count, day => rule.forbids(@days[..start + day], @days[start + day]))
+    if broken.find(true) is some(day) {
+      lines.add("warning: {name} broke {rule.citation} on day {day + 1}\n")
+    }
+  }
+
+  lines
 }

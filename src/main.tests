@@ -1022,6 +1022,7 @@ fn needs_fresh(file: RulesFile, days: [Duty]) -> Bool {
 // Draws two more people to go with this member, and compares `next` with the model.
 fn expect_next_agrees(edit rng: random.Rng, file: RulesFile, first: DrawnMember) {
   var written = "", expected = "", reports = List<Text>()
+  var stderr = run_command("table rules").stderr
   for index, name in ["Ann", "Bo", "Cy"] {
     member = if index == 0 {
       first
@@ -1035,13 +1036,13 @@ fn expect_next_agrees(edit rng: random.Rng, file: RulesFile, first: DrawnMember)
     worked = drawn_month.worked(member, was_fresh)
     kept = drawn_month.new_past(file, worked, days => needs_fresh(file, days))
     expected.add("{name}:{spell_past(file, kept.is_fresh, kept.days)} | 2 ?\n")
+    stderr.add(worked.warnings(file, name, member.slots.size))
 
     uncut = DrawnMember { past: worked.days, slots: List.filled(2, file.all_duties()) }
     reports.append(["{name}"] + uncut.debt_lines(file) + uncut.plan_lines(file))
   }
 
-  expect next(written, 2)
-    == CommandResult { stdout: expected, stderr: run_command("table rules").stderr }
+  expect next(written, 2) == CommandResult { stdout: expected, stderr }
   lines = unpadded_lines(options(expected).stdout)
   expect lines.filter(line => not line.is_empty() and not line.starts_with("Broken")) == reports
 }
