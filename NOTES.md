@@ -20,6 +20,7 @@ None.
 12. `next` carries everyone over, and each new past is that person's own latest days, in order, with
     none changed.
 13. `next` never makes up a breach.
+14. `next` tells me of every rule that someone broke in the roster just worked, and of no other.
 
 ## Other rules that a user would notice
 - A roster may end with rest owed, or with a run that's still short of its `at least`. That passes
@@ -47,8 +48,8 @@ None.
 - Only the latest earlier breach of each rule is reported, and it doesn't change the exit code.
 - A dead end after the roster doesn't change the offers or the exit code. Days in a row that name
   the same duties for it share a line, even if they were written differently.
-- The warnings are about the rules alone, so every command prints the same, whoever is planned. They
-  leave out what only a breach reaches, and don't change the exit code.
+- Every command prints the same warning about the rules, whoever is planned. It leaves out what only
+  a breach reaches, and doesn't change the exit code.
 - If separate sets of rules each make a roster impossible, only one set is named. Later lines are
   left out first.
 - Needs don't add up. If one is written twice, the same people meet both, but each is listed, and
@@ -64,5 +65,7 @@ None.
 - If someone has both a choice and a short roster, `next` tells of their first choice.
 - Whether cutting a past loses anything is asked of each rule by itself. An earlier breach isn't kept
   for its own sake, so it's no longer reported once it's cut.
+- A run that's too short is a breach on the day after it. So if it ends one month, it's the next
+  month's `next` that warns of it, for day 1.
 - A line shows a breach only if no earlier days could excuse it. So without `fresh`, a run that
   begins on the first listed day is never too short.

@@ -178,6 +178,14 @@ short. If the last 28 days begin with the end of a week's rest, and need `fresh`
 `fresh, 2 rest` and not `fresh, rest`. You get the fewest days that lose nothing, and show no breach
 on a day where your old line shows none of that rule. If that's over 10,000, the file is refused.
 
+`next` warns on standard error of each line of the rules that someone broke after their `|`, with the
+first such day, whether or not that day is kept:
+
+    warning: Anil broke line 5 (at most 14 offshore in a row) on day 1
+
+These come in order of people and then of lines, after any warning about the rules. It still prints
+the file, and exits with 0. A file that's refused gets none.
+
 `next` also refuses a file in which someone has a choice of duties on a day, such as `?`, or a roster
 that's shorter than the longest. It names the first such person's line.
 
@@ -225,6 +233,9 @@ into words. They don't say that the program finishes. They take every `fresh` as
 - **`next` never makes up a breach.** Each one that a new past shows is one that your old line shows,
   of the same rule on the same date. And `options` only reports an earlier breach that the line shows.
   A real one can still be cut off.
+- **For a person and a line of the rules, `next` finds a breach just if a day after the `|` broke
+  it,** and finds the first such day. That it asks this of every person and line, and prints the
+  answers in order, is only tested.
 - **`next` accepts only finished rosters,** with one duty for each day, and all of the same length.
   It accepts all of those in which nobody's past and roster come to more than 10,000 days.
 

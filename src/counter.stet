@@ -45,9 +45,12 @@ pub fn after(rule: Rule, days: [Duty], start: Counter = Counter {}) -> Counter {
   counter
 }
 
-// Returns true if no day of the roster breaks the rule, for someone who was fresh before `past`.
-pub fn allows_roster(rule: Rule, past: [Duty], roster: [Duty]) -> Bool {
-  claim result == every day in 0..roster.size { not breaks(rule, past + roster, past.size + day) }
+// Returns the roster's first day that breaks the rule, for someone who was fresh before `past`.
+pub fn first_breach(rule: Rule, past: [Duty], roster: [Duty]) -> Size? {
+  claim if result is some(day) { breaks(rule, past + roster, past.size + day) }
+  claim every day in 0..(result else roster.size) {
+    not breaks(rule, past + roster, past.size + day)
+  }
 
   var counter = after(rule, past)
   for day, duty in roster {
@@ -55,11 +58,11 @@ pub fn allows_roster(rule: Rule, past: [Duty], roster: [Duty]) -> Bool {
     invariant every done in 0..day { not breaks(rule, past + roster, past.size + done) }
 
     proof matches_rule(rule, past + roster, past.size + day)
-    if not allows(rule, counter, duty) { return false }
+    if not allows(rule, counter, duty) { return day }
     counter = step(rule, counter, duty)
   }
 
-  true
+  none
 }
 
 // Clears the part of a counter that makes no difference to any later day.

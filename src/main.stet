@@ -100,6 +100,10 @@ fn print_next(rules_file: cli.File, roster_file: cli.File, days: BlankDays) -> u
 
   print(roster_report.next_text(book, file, pasts, days))
   warn(book, compiler.compile(book.rules, book.duties.size, [[]]))
+  for member in file.crew {
+    for warning in roster_report.breach_warnings(book, member) { io.print_error(warning) }
+  }
+
   0
 }
 

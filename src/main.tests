@@ -938,8 +938,10 @@ test "next adds from 1 to 10,000 blank days, and needs no prefer line" with scen
         stdout: "Anil: fresh, 2 day, 24 rest, 2 day | ?\nKeisha: 2 day, 24 rest, 2 day | ?\n",
       }
 
-    expect next("Anil: fresh, 2 day | 3 day, rest\n", 10_000)
-      == CommandResult { stdout: "Anil: fresh, 5 day, rest | 10000 ?\n" }
+    expect next("Anil: fresh, 2 day | 3 day, rest\n", 10_000) == CommandResult {
+      stdout: "Anil: fresh, 5 day, rest | 10000 ?\n",
+      stderr: "warning: Anil broke line 2 (at most 3 day in a row) on day 2\n",
+    }
   })
 }
 
@@ -1167,6 +1169,7 @@ test "a breach is told after the rules' warning, with the name as it's printed" 
     expect next("A\u{1b}[31mnn: fresh, 3 night, travel | 3 night", 1).stderr
       == clash_warning
         + "warning: A\u{fffd}[31mnn broke line 2 (at most 2 night in a row) on day 3\n"
+        + "warning: A\u{fffd}[31mnn broke line 3 (after night take 1 rest) on day 1\n"
   })
 }
 

@@ -1,7 +1,9 @@
-// Turns the days that a crew has worked into the pasts that their next roster starts from.
+// Turns the days that a crew has worked into the pasts that their next roster starts from, and
+// finds the rules that they broke.
 import ./carry_over { Past, judges_alike, shows_breach }
+import ./counter
 import ./roster { Member, max_days_on_a_side }
-import ./rules { Duty, Rule }
+import ./rules { Duty, Rule, breaks }
 import ./words { Mistake }
 
 const usual_days_kept = 28
@@ -217,4 +219,18 @@ fn fewest(low: Size, high: Size, is_enough: fn(Size) -> Bool) -> Size {
   }
 
   enough
+}
+
+spec fn broke(member: Member, parts: [Rule], day: Int) -> Bool {
+  any part in parts { breaks(part, worked(member), member.past.days.size + day) }
+}
+
+// Returns the first day of a finished roster that broke any of a written rule's parts.
+pub fn first_breach(parts: [Rule], member: Member) -> Size? {
+  proved require every slot in member.slots { slot.size == 1 }
+  claim if result is some(day) { broke(member, parts, day) }
+  claim every day in 0..(result else member.slots.size) { not broke(member, parts, day) }
+
+  month = member.slots.map(slot => slot[0])
+  parts.filter_map(part => counter.first_breach(part, member.past.days, month)).min()
 }

@@ -235,8 +235,9 @@ fn is_stuck(written: [WrittenRule], duty_count: Size, member: Member, days: Size
 
     lookup = compiler.compile(compiled, duty_count, pasts)
     trial = completion.any_solution(lookup, lookup.starts[0], member.slots[..days]) else return true
-    broken = rules.first_where(rule => not counter.allows_roster(rule, member.past.days, trial))
-      else return false
+    broken = rules.first_where(
+      rule => counter.first_breach(rule, member.past.days, trial) is not none
+    ) else return false
     compiled.push(broken)
   }
 }

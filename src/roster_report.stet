@@ -1,8 +1,10 @@
 // Writes a filled roster, or next month's, as a roster file, which can be edited and read again.
+// It also words the warnings that go with next month's.
 import printf
 import ./carry_over { Past }
 import ./filler { Draft }
 import ./manning { DayRange, Need, Shortage }
+import ./next_month
 import ./roster { Member, RosterFile }
 import ./rulebook { Rulebook }
 import ./rules { Duties, Duty }
@@ -32,6 +34,17 @@ pub fn next_text(book: Rulebook, old_file: RosterFile, pasts: [Past], blank_days
   }
 
   file
+}
+
+// Returns a warning for each rule that the member broke in a finished roster.
+pub fn breach_warnings(book: Rulebook, member: Member) -> List<Text> {
+  require every slot in member.slots { slot.size == 1 }
+
+  name = printf.replace_control_chars(member.name)
+  book.written.filter_map(rule => {
+    day = try next_month.first_breach(rule.parts, member)
+    "warning: {name} broke {rule.cite()} on day {day + 1}"
+  })
 }
 
 // Names that differ only in their control characters print alike, and would be refused as a repeat.

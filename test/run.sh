@@ -140,6 +140,9 @@ expect_lines 1 '^Ann: fresh | 365 rest$'
 expect_exit 0 next crew.rules worked.roster 10000
 expect_lines 50 '^Home [0-9]*: fresh, 28 rest | 10000 ?$'
 expect_lines 50 '^Away [0-9]*: day, 9999 rest | 10000 ?$'
+[ "$(grep -c '^warning: Away [0-9]* broke line 3 .* on day 1$' err)" = 50 ]
+[ "$(grep -c '^warning: Away [0-9]* broke line 6 .* on day 2$' err)" = 50 ]
+[ "$(grep -c '' err)" = 100 ]
 sed -n '50,51p' out > next.roster
 expect_exit 0 options crew.rules next.roster
 expect_lines 1 'Owed at the start: 1 day for line 6 '
