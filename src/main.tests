@@ -1180,3 +1180,35 @@ test "a file that next refuses gets no warning of a breach" with scenarios {
       == CommandResult { exit_code: 2, stderr: "crew-rules: roster:2: {message}\n" }
   })
 }
+
+test "spaces, a curly apostrophe or a control character don't make a second person" with scenarios {
+  (first, second) = each(
+    ("J.R. Singh", "J. R. Singh"),
+    ("O'Neil", "O’Neil"),
+    ("\u{fffd}Anil", "Anil"),
+    ("\u{fffd}J.R. O’Neil", "J. R. O'Neil"),
+    ("A\u{1}", "A"),
+  )
+
+  with_rules(trinidad_rules, () => {
+    expect_refused(
+      "{first}: fresh, 7 night | 3 ?\n{second}: fresh | 3 ?\n",
+      "2: {second} already has a line",
+    )
+  })
+}
+
+test "fill and next refuse names that they would print alike" with scenarios {
+  crew = each(
+    "prefer rest\nA\u{1}: fresh | day\nA\u{2}: fresh | day\n",
+    "A\tB: fresh |\nA\u{fffd}B (3): fresh |\na\u{1b}b: fresh |\nprefer rest",
+  )
+
+  with_rules(short_runs, () => {
+    for outcome in [fill(crew), next(crew, 1)] {
+      expect outcome.exit_code == 2 and outcome.stdout == ""
+      expect outcome.stderr.starts_with("crew-rules: roster:3: ")
+      expect outcome.stderr.ends_with(" already has a line\n")
+    }
+  })
+}
