@@ -1,3 +1,4 @@
+import printf
 import random
 
 fn file_of(text: Str) -> RosterFile {
@@ -54,26 +55,56 @@ test "an extra space doesn't give someone a second line" {
 
 // Returns one of the ways that a name could be typed or pasted.
 fn typed(edit rng: random.Rng, name: [Text]) -> Text {
-  gaps: List<Text> = [" ", "  ", "\t", "\u{a0}", ",", ", "]
-  unseen: List<Text> = ["", "", "\u{feff}", "\u{200b}", "\u{200e}", "\u{ad}"]
+  gaps: List<Text> = ["", " ", "  ", "\t", "\u{a0}", "\u{2009}", ",", ", "]
+  unseen: List<Text> = [
+    "",
+    "",
+    "\u{feff}",
+    "\u{200b}",
+    "\u{200e}",
+    "\u{ad}",
+    "\u{1}",
+    "\u{9f}",
+    "\u{fffd}",
+  ]
   name
     .map(word => {
-      cased: Text = if rng.chance(0.5) { unicode.upper(word) } else { word }
+      curled: Text = if rng.chance(0.5) { word.replace("'", "’") } else { word }
+      cased: Text = if rng.chance(0.5) { unicode.upper(curled) } else { curled }
       unseen[rng.below(unseen.size)] + if rng.chance(0.5) { unicode.nfd(cased) } else { cased }
     })
     .join(gaps[rng.below(gaps.size)])
 }
 
-test "a second line is refused just if its name has the same words" (seed: u64) {
+test "a second line is refused just if its name has the same spelling" (seed: u64) {
   var rng = random.new(seed)
-  names: List<List<Text>> = [["José", "Lee"], ["Jose", "Lee"], ["Lee", "José"], ["Josélee"]]
-  first = names[each(0..4)]
-  second = names[each(0..4)]
+  names: List<List<Text>> = [
+    ["José", "Lee"],
+    ["Jose", "Lee"],
+    ["Lee", "José"],
+    ["JoséLee"],
+    ["O'", "Neil"],
+    ["O", "Neil"],
+  ]
+
+  first = names[each(0..6)]
+  second = names[each(0..6)]
   answer = complaint("{typed(edit rng, first)}: fresh |\n{typed(edit rng, second)}: fresh |")
-  if first == second {
+  if first.join("") == second.join("") {
     expect answer.starts_with("2: ") and answer.ends_with(" already has a line")
   } else {
     expect answer == "accepted"
+  }
+}
+
+test "whatever character a name has, it's still that name once it's printed" {
+  for code in 0..=0x10ffff {
+    name = "A{Char.of(u32(code)) else continue}b"
+    printed = printf.replace_control_chars(name)
+    if printed != name {
+      expect complaint("{printed}: fresh |\nAb: fresh |") == "2: Ab already has a line"
+      expect name_key(printed) == name_key(name)
+    }
   }
 }
 
