@@ -16,7 +16,8 @@ None.
    start. It leads to a dead end only if every completion does.
 9. `fill` tells me of every shortage, and of no false one.
 10. No one person could be filled another way, within rule 8, to leave fewer places short.
-11. `options` never refuses what `next` prints, with the same rules.
+11. `options` never refuses what `fill` or `next` prints, with the same rules, and a printed name
+    still counts as the one that I wrote.
 12. `next` carries everyone over, and each new past is that person's own latest days, in order, with
     none changed.
 13. `next` never makes up a breach.
@@ -37,7 +38,6 @@ None.
   lines as a text editor does, without counting those.
 - A rule that holds back the very duty that it demands is refused. So is a `between` line with a
   duty on both sides, and that message comes first, naming the first such duty in the `duties` line.
-- A crew member can have only one line, whatever the name's case, spacing, commas or invisible marks.
 - Whether the days before the `|` go back far enough is asked of each rule by itself, supposing that
   anything may have come before them, even a breach or a duty that isn't listed.
 - A mistake in either file stops the run before anything is printed. A roster that can't be
@@ -57,9 +57,8 @@ None.
 - The days after `on` are counted from 1, and are written in digits with no spaces, as in `8-14`. A
   day in nobody's roster is reported only once every line has been read. The days of someone who
   can't be completed still count as a roster, there and for the longest one.
-- `fill` prints a name as `options` does, with U+FFFD in place of a control character, even a tab.
-- `next` prints names in that way too. If that makes two of them the same, the later one gets its
-  place in the crew after it, such as `(2)`, to keep rule 11.
+- Every command prints a name with U+FFFD in place of a control character, even a tab. Direction marks
+  and U+10FE80 to U+10FEFF count as control characters, both there and when names are compared.
 - To `next`, a day is a choice if what's written covers two or more duties, even if the rules allow
   only one. So a group of one duty isn't a choice, and nor is `?` if there's only one duty.
 - If someone has both a choice and a short roster, `next` tells of their first choice.

@@ -86,6 +86,9 @@ If every way to complete it does, even with no days to plan, there's one line in
 The days owed for one line don't add up. If it has some owed at the start and some when this run
 ends, the count starts again when the run ends.
 
+A person can have only one line. Names are compared without their case, spaces, commas, invisible
+marks, control characters or U+FFFD, and with ’ taken as '. So `J.R. O’Neil` is `J. R. O'Neil`.
+
 A number goes before its duty. On either side of the `|`, one that's followed by a comma is refused,
 as in `day 14, travel`. **Without the comma, this slip can't be seen:** `day 14 travel` is read as
 1 day and then 14 of travel.

@@ -1002,15 +1002,6 @@ test "rest that's owed from more than 28 days ago is still owed after next" with
   })
 }
 
-test "next keeps names apart that would print alike" with scenarios {
-  crew = "A\tB: fresh |\nA\u{fffd}B (3): fresh |\na\u{1b}b: fresh |"
-  expected = "A\u{fffd}B: fresh | ?\nA\u{fffd}B (3): fresh | ?\na\u{fffd}b (3) (3): fresh | ?\n"
-  with_rules(short_runs, () => {
-    expect next(crew, 1) == CommandResult { stdout: expected }
-    expect options(expected).exit_code == 0
-  })
-}
-
 fn spell_past(file: RulesFile, is_from_fresh: Bool, days: [Duty]) -> Text {
   var words = days.map(duty => file.names[duty])
   if is_from_fresh { words.insert(0, "fresh") }

@@ -124,10 +124,14 @@ fn day_number(digits: Str) -> Int? {
   if 1 <= day <= max_days_on_a_side { day } else { none }
 }
 
-// Two names are the same if they have the same words, whatever their case.
-pub fn name_key(name: Str) -> Text {
-  visible = unicode.split_where(name, unicode.is_default_ignorable).join("")
-  unicode.name_key(unicode.words(visible.replace(",", " ")).join(" "))
+// Two names are the same if they have the same spelling, whatever their case.
+fn name_key(name: Str) -> Text {
+  unicode.name_key(unicode.split_where(name, is_ignored_in_name).join("").replace("’", "'"))
+}
+
+// What's unsafe to print is printed as U+FFFD, so ignoring both keeps a printed name the same.
+fn is_ignored_in_name(c: Char) -> Bool {
+  c is ',' | '\u{fffd}' or c.is_space() or c.is_unsafe_to_print() or unicode.is_default_ignorable(c)
 }
 
 fn wrong_shape(line: Line) -> Mistake {

@@ -29,8 +29,8 @@ pub fn filled_text(
 pub fn next_text(book: Rulebook, old_file: RosterFile, pasts: [Past], blank_days: Size) -> Text {
   standing_needs = old_file.needs.filter(need => need.on is none)
   var file = manning_lines(book, standing_needs, old_file.preferred)
-  for index, name in distinct_names(old_file.crew) {
-    file.add("{opening_of(book, name, pasts[index])} {stretch(blank_days, "?")}\n")
+  for index, member in old_file.crew {
+    file.add("{opening_of(book, member.name, pasts[index])} {stretch(blank_days, "?")}\n")
   }
 
   file
@@ -45,19 +45,6 @@ pub fn breach_warnings(book: Rulebook, member: Member) -> List<Text> {
     day = try next_month.first_breach(rule.parts, member)
     "warning: {name} broke {rule.cite()} on day {day + 1}"
   })
-}
-
-// Names that differ only in their control characters print alike, and would be refused as a repeat.
-// So the later one gets its place in the crew after it.
-fn distinct_names(crew: [Member]) -> List<Text> {
-  var names = List<Text>(), keys = Set<Text>()
-  for index, member in crew {
-    var name = printf.replace_control_chars(member.name)
-    while not keys.add(roster.name_key(name)) { name.add(" ({index + 1})") }
-    names.push(name)
-  }
-
-  names
 }
 
 fn manning_lines(book: Rulebook, needs: [Need], preferred: Duties?) -> Text {
