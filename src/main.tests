@@ -1203,3 +1203,12 @@ test "fill and next refuse names that they would print alike" with scenarios {
     }
   })
 }
+
+test "a name that's only a byte order mark is refused, as an empty one is" with scenarios {
+  with_rules(short_runs, () => {
+    expect_refused(
+      "# May\n{each("\u{feff}", "")}: fresh | day\n",
+      `2: expected "NAME: DAYS BEFORE | DAYS TO PLAN"`,
+    )
+  })
+}
