@@ -1212,3 +1212,47 @@ test "a name that's only a byte order mark is refused, as an empty one is" with 
     )
   })
 }
+
+// Returns a name as it might be pasted, and the part of it that tells it from another.
+fn draw_name(edit rng: random.Rng) -> (Text, Text) {
+  counted: List<Text> = ["a", "é", "7", "|", "?", "'", "need", "fresh"]
+  ignored = " \t,\u{a0}\u{feff}\u{200b}\u{200e}\u{0}\u{1b}\u{7f}\u{fffd}\u{10fe80}".char_list()
+  var name = "", spelling = ""
+  for _ in 0..rng.below(7) {
+    if rng.chance(0.5) {
+      name.push_char(ignored[rng.below(ignored.size)])
+      continue
+    }
+
+    piece = counted[rng.below(counted.size)]
+    name.add(piece)
+    spelling.add(piece)
+  }
+
+  (name, spelling)
+}
+
+test "odd names are refused if they're blank or alike, and otherwise read back as themselves" (
+  seed: u64,
+) with scenarios {
+  var rng = random.new(seed)
+  (first, first_spelling) = draw_name(edit rng)
+  (second, second_spelling) = draw_name(edit rng)
+  crew = "# May\n{first}: fresh | day\n{second}: fresh | day\n"
+  with_rules(short_runs, () => {
+    // Without a "prefer" line, next prints a name at the very start of its file.
+    for outcome in [fill(crew + "prefer rest"), next(crew, 1)] {
+      if [first_spelling, second_spelling].find("") is some(blank) {
+        expect outcome.exit_code == 2 and outcome.stderr.contains(":{blank + 2}: expected \"NAME:")
+      } else if first_spelling == second_spelling {
+        expect outcome.exit_code == 2 and outcome.stderr.ends_with(" already has a line\n")
+      } else {
+        expect outcome.exit_code == 0 and options(outcome.stdout).exit_code == 0
+        for name in [first, second] {
+          expect options("{outcome.stdout}{name}: fresh |").stderr
+            .ends_with(" already has a line\n")
+        }
+      }
+    }
+  })
+}
