@@ -87,7 +87,8 @@ The days owed for one line don't add up. If it has some owed at the start and so
 ends, the count starts again when the run ends.
 
 A person can have only one line. Names are compared without their case, spaces, commas, invisible
-marks, control characters or U+FFFD, and with ’ taken as '. So `J.R. O’Neil` is `J. R. O'Neil`.
+marks, control characters or U+FFFD, and with ’ taken as '. So `J.R. O’Neil` is `J. R. O'Neil`. A name
+that has only those ignored characters is refused, as an empty one is.
 
 A number goes before its duty. On either side of the `|`, one that's followed by a comma is refused,
 as in `day 14, travel`. **Without the comma, this slip can't be seen:** `day 14 travel` is read as
@@ -248,6 +249,7 @@ comparing what they print with a slow, plain reading of the rules:
   line into its two directions, and refusing a line that isn't understood, repeats a name, has a
   duty on both sides, has a comma after a count of days, is over a limit, is a second `prefer` or
   needs a day that's in nobody's roster.
+- Which names count as the same or as empty, and that a printed name counts as the one you wrote.
 - Passing what was read to the proved code, the wording and layout of its answers, and exit codes.
 - That `fill` takes people in the file's order, which decides which draft you get, that its rounds
   end, and that what it prints can be read again.

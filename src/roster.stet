@@ -141,7 +141,7 @@ fn wrong_shape(line: Line) -> Mistake {
 fn read_member(book: Rulebook, line: Line) -> Member {
   (name, some(days)) = line.text.cut(':') else fail wrong_shape(line)
   (before, some(planned)) = days.cut('|') else fail wrong_shape(line)
-  if name.is_empty() { fail wrong_shape(line) }
+  if name_key(name).is_empty() { fail wrong_shape(line) }
 
   // A comma counts as a space, so "day 14, travel" would be read as 14 days of travel.
   if words.has_number_before_comma(before) or words.has_number_before_comma(planned) {
