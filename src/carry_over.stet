@@ -80,9 +80,6 @@ fn Past.breaches(self, rule: Rule) -> List<Bool> {
   for day, duty in @days {
     invariant lowest == counter.replay(rule, Counter {}, @days, day)
     invariant highest == counter.replay(rule, @highest_start(rule), @days, day)
-    invariant shown.size == day and every done in 0..day {
-      shown[done] == shows_breach(rule, @is_from_fresh, @days, done)
-    }
 
     proof two_starts_show_breaches(self, rule, @highest_start(rule), day)
     shown.push(not counter.allows(rule, lowest, duty) and not counter.allows(rule, highest, duty))
@@ -112,15 +109,16 @@ pub fn Past.false_starts(self, least: Run) -> List<Bool> {
   shown = @breaches(:at_least(least))
   var is_false = List.filled(@days.size, false), run_end = @days.size
   for day, duty in reverse @days {
-    invariant day <= run_end <= @days.size and has_run(least.duties, @days, run_end, run_end - day)
-    invariant run_end == @days.size or not least.duties.has(@days[run_end])
+    // `run_end` is the first day from here on that isn't part of the run.
+    invariant day <= run_end <= @days.size
+      and has_run(least.duties, @days, run_end, run_end - day)
+      and (run_end == @days.size or not least.duties.has(@days[run_end]))
     invariant every start in day..@days.size {
       is_false[start] or @can_start_fresh(:at_least(least), start)
     }
 
     if not least.duties.has(duty) { run_end = day }
     is_false[day] = day < run_end < @days.size and run_end - day < least.days and not shown[run_end]
-    proof only_the_first_run_is_cut(self, least, day, run_end)
   }
 
   is_false

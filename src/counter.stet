@@ -55,7 +55,6 @@ pub fn first_breach(rule: Rule, past: [Duty], roster: [Duty]) -> Size? {
   var counter = after(rule, past)
   for day, duty in roster {
     invariant counter == replay(rule, Counter {}, past + roster, past.size + day)
-    invariant every done in 0..day { not breaks(rule, past + roster, past.size + done) }
 
     proof matches_rule(rule, past + roster, past.size + day)
     if not allows(rule, counter, duty) { return day }

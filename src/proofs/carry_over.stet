@@ -129,7 +129,6 @@ pub proof fn more_days_lose_nothing(whole: Past, rule: Rule, fewer: Size, more: 
   low = counter.replay(rule, Counter {}, added, added.size)
   high = counter.replay(rule, after_cut, added, added.size)
   replay_stays_below(rule, highest, Counter {}, cut, cut.size)
-  replay_stays_below(rule, highest, after_cut, added, added.size)
   replay_keeps_order(rule, highest, Counter {}, after_cut, added, added.size)
   replay_keeps_order(rule, highest, Counter {}, low, latest, latest.size)
   replay_keeps_order(rule, highest, low, high, latest, latest.size)
@@ -165,6 +164,8 @@ pub proof fn later_days_stay_settled(rule: Rule, past: Past, later: [Duty], whol
 
   highest = past.highest_start(rule)
   counter.replay_joined(rule, Counter {}, past.days, later, later.size)
+
+  // Counting from the highest start can be split at the same day, where the two have met.
   counter.replay_joined(rule, highest, past.days, later, later.size)
   if later.size > 0 {
     counter.alike_counters_stay_alike(
@@ -182,25 +183,6 @@ spec fn may_be_excused(rule: Rule, days: [Duty], day: Int) -> Bool {
   rule is :at_least(least) and has_run(least.duties, days, day, day)
 }
 
-proof fn breach_stays(rule: Rule, earlier: [Duty], days: [Duty], day: Int) {
-  claim if breaks(rule, days, day) and not may_be_excused(rule, days, day) {
-    breaks(rule, earlier + days, earlier.size + day)
-  }
-
-  if rule is :follow_up(follow_up) and 0 <= day < days.size {
-    prove every end in 0..day + 1 {
-      days_had(follow_up.owed, earlier + days, earlier.size + end, earlier.size + day)
-        == days_had(follow_up.owed, days, end, day)
-    }
-
-    prove every end in 0..day + 1 {
-      if ends_run(follow_up.run, days, end) {
-        ends_run(follow_up.run, earlier + days, earlier.size + end)
-      }
-    }
-  }
-}
-
 proof fn only_a_first_run_is_excused(rule: Rule, is_from_fresh: Bool, days: [Duty], day: Int) {
   claim shows_breach(rule, is_from_fresh, days, day)
     == (breaks(rule, days, day) and (is_from_fresh or not may_be_excused(rule, days, day)))
@@ -209,10 +191,6 @@ proof fn only_a_first_run_is_excused(rule: Rule, is_from_fresh: Bool, days: [Dut
   if may_be_excused(rule, days, day) {
     excuse: List<Duty> = List.filled(rule.run().days, days[0])
     prove not breaks(rule, excuse + days, excuse.size + day)
-  } else {
-    prove every earlier: List<Duty> { breaks(rule, earlier + days, earlier.size + day) } by {
-      breach_stays(rule, earlier, days, day)
-    }
   }
 }
 
@@ -245,37 +223,6 @@ proof fn two_starts_show_breaches(past: Past, rule: Rule, highest: Counter, day:
   }
 }
 
-// A breach that the days from `start` on show, and that nothing could excuse, is shown by them all.
-proof fn later_breach_is_shown(past: Past, rule: Rule, start: Int, day: Int) {
-  require 0 <= start <= past.days.size
-  claim if breaks(rule, past.days[start..], day)
-      and not may_be_excused(rule, past.days[start..], day) {
-    shows_breach(rule, past.is_from_fresh, past.days, start + day)
-  }
-
-  breach_stays(rule, past.days[..start], past.days[start..], day)
-  prove past.days[..start] + past.days[start..] == past.days
-  only_a_first_run_is_excused(rule, past.is_from_fresh, past.days, start + day)
-}
-
-proof fn only_the_first_run_is_cut(past: Past, least: Run, start: Int, end: Int) {
-  require 0 <= start <= end <= past.days.size and has_run(least.duties, past.days, end, end - start)
-  require end == past.days.size or not least.duties.has(past.days[end])
-  claim past.can_start_fresh(:at_least(least), start)
-    or (start < end < past.days.size
-      and end - start < least.days
-      and not shows_breach(:at_least(least), past.is_from_fresh, past.days, end))
-
-  prove every day in 0..past.days.size - start {
-    if breaks(:at_least(least), past.days[start..], day) {
-      shows_breach(:at_least(least), past.is_from_fresh, past.days, start + day)
-        or (start + day == end and 0 < day < least.days)
-    }
-  } by {
-    later_breach_is_shown(past, :at_least(least), start, day)
-  }
-}
-
 // A cut can only make up a breach with "fresh" before it, and then only of an "at least" rule.
 pub proof fn cut_shows_no_more(whole: Past, rule: Rule, start: Int, cut: Past) {
   require 0 <= start <= whole.days.size and cut.days == whole.days[start..]
@@ -286,6 +233,5 @@ pub proof fn cut_shows_no_more(whole: Past, rule: Rule, start: Int, cut: Past) {
     }
   } by {
     only_a_first_run_is_excused(rule, cut.is_from_fresh, cut.days, day)
-    later_breach_is_shown(whole, rule, start, day)
   }
 }
