@@ -41,9 +41,8 @@ It exits with 2 for a mistake in a file or on the command line, and with 3 if it
 | `after 8 offshore take 7 rest before offshore` | The same, but only for a run of 8 days or more. |
 | `between offshore and rest take 1 travel` | Going either way needs at least 1 day of travel first. No duty may be on both sides. |
 
-Wherever a rule names a duty, it can name a group, or several with `or`. In both kinds of file, case
-doesn't matter, and `#` begins a comment. Nor do commas matter, except after a number in a person's
-days.
+Wherever a rule names a duty, it can name a group, or several with `or`. In both kinds of file, `#`
+begins a comment, and case doesn't matter. Nor do commas, except after a number in a person's days.
 
 If someone who keeps to the rules can be left with no duty at all, every command warns you and shows
 how. Otherwise, if they can reach a point after which some duty can never be taken, it warns of the
@@ -182,6 +181,9 @@ short. If the last 28 days begin with the end of a week's rest, and need `fresh`
 `fresh, 2 rest` and not `fresh, rest`. You get the fewest days that lose nothing, and show no breach
 on a day where your old line shows none of that rule. If that's over 10,000, the file is refused.
 
+`next` also refuses a file in which someone has a choice of duties on a day, such as `?`, or a roster
+that's shorter than the longest. It names the first such person's line.
+
 `next` warns on standard error of each line of the rules that someone broke after their `|`, with the
 first such day, whether or not that day is kept:
 
@@ -189,9 +191,6 @@ first such day, whether or not that day is kept:
 
 These come in order of people and then of lines, after any warning about the rules. It still prints
 the file, and exits with 0. A file that's refused gets none.
-
-`next` also refuses a file in which someone has a choice of duties on a day, such as `?`, or a roster
-that's shorter than the longest. It names the first such person's line.
 
 ## What's proved
 These hold for any rules and any roster, from when the files have been read until the answer is put
@@ -236,7 +235,7 @@ into words. They don't say that the program finishes. They take every `fresh` as
   so change the rules first.
 - **`next` never makes up a breach.** Each one that a new past shows is one that your old line shows,
   of the same rule on the same date. And `options` only reports an earlier breach that the line shows.
-  A real one can still be cut off.
+  A real one from before the old `|` can still be cut off unsaid.
 - **For a person and a line of the rules, `next` finds a breach just if a day after the `|` broke
   it,** and finds the first such day. That it asks this of every person and line, and prints the
   answers in order, is only tested.
