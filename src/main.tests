@@ -1256,3 +1256,109 @@ test "odd names are refused if they're blank or alike, and otherwise read back a
     }
   })
 }
+
+test "a rule that another implies adds no state, whatever its case" with scenarios {
+  with_rules(small_rules, () => {
+    write_file("more", concat([small_rules, "At most 5 NIGHT in a row  # line 2 implies this\n"]))
+    expect run_command("table more") == run_command("table rules")
+  })
+}
+
+test "of two rules that are each enough, the earlier is blamed" with scenarios {
+  written_rules = "duties day night rest\nat most 2 day in a row\nat most 2 day or night in a row"
+  expected = """
+    Ann
+      This roster can't be completed: day 3 can't be day, because of
+        line 2 (at most 2 day in a row)
+
+    Bo
+      This roster can't be completed: day 3 can't be day, because of
+        line 3 (at most 2 day or night in a row)
+
+    """
+  with_rules(written_rules, () => {
+    expect options("Ann: fresh | 3 day\nBo: fresh | night, 2 day\n")
+      == CommandResult { exit_code: 1, stdout: expected }
+  })
+}
+
+test "days with the same dead ends share a line, however they were written" with scenarios {
+  expected = """
+    Ravi
+      days  written      may take
+      1     day or rest  day or rest
+      2-3   ?            day or travel or rest or course
+      Days 1-2: day leads to a dead end after the roster
+
+    """
+  with_rules(hitch_rules, () => {
+    outcome = options("Ravi: fresh, 2 rest, 6 course, travel | day or rest, 2 ?\n")
+    expect outcome.exit_code == 0 and outcome.stdout == expected
+    expect outcome.stderr.contains("no duty at all")
+  })
+}
+
+test "one line can be owed days at the start, and again when this run ends" with scenarios {
+  expected = """
+    Ann
+      Broken 1 day before the start: line 2 (after night take 3 rest before night)
+      Owed at the start: 2 days for line 2 (after night take 3 rest before night)
+      Owed when this run ends: 3 days for line 2 (after night take 3 rest before night)
+      days  written  may take
+      1-3   ?        rest
+      4     ?        night or rest
+
+    """
+  with_rules("duties night rest\nafter night take 3 rest before night", () => {
+    expect options("Ann: fresh, night, rest, night | 4 ?\n") == CommandResult { stdout: expected }
+  })
+}
+
+test "a past that's too short is told before a need's day that's in nobody's roster"
+    with scenarios {
+  with_rules(trinidad_rules, () => {
+    outcome = options("need 1 day on 9\nAnil: fresh | 3 ?\nRia: 30 rest | 3 ?\n")
+    expect outcome.exit_code == 2 and outcome.stdout == ""
+    expect outcome.stderr.contains(
+      "roster:3: the days before the | don't go back far enough for the rule on line 12"
+    )
+  })
+}
+
+test "a need that's written twice is met by the same people, and is short twice" with scenarios {
+  expected = """
+    prefer rest
+    need 1 day
+    need 1 day
+    Anil: fresh | 3 day, rest
+    # Short on 4: 0 of 1 day
+    # Short on 4: 0 of 1 day
+
+    """
+  with_rules(short_runs, () => {
+    expect fill("prefer rest\nneed 1 day\nneed 1 day\nAnil: fresh | 4 ?\n")
+      == CommandResult { exit_code: 1, stdout: expected }
+  })
+}
+
+test "next warns of a breach on day 1 that the days before the | led up to" with scenarios {
+  crew = """
+    Anil: fresh, 14 day | 31 rest
+    Bo: fresh, day, travel, rest | travel, 7 day, travel, 22 rest
+    """
+  stdout = "Anil: day, 31 rest | 30 ?\nBo: 5 day, travel, 22 rest | 30 ?\n"
+  stderr = """
+    warning: Anil broke line 12 (between offshore and rest take 1 travel) on day 1
+    warning: Bo broke line 8 (at least 2 rest in a row) on day 1
+
+    """
+  with_rules(trinidad_rules, () => { expect next(crew, 30) == CommandResult { stdout, stderr } })
+}
+
+test "next refuses someone whose new past would be over 10,000 days" with scenarios {
+  message = "Bo would need more than 10,000 days before the |, to show what's owed or under way"
+  with_rules("duties day travel rest\nbetween day and rest take 1 travel", () => {
+    expect next("Ann: fresh | 10000 rest\nBo: fresh, day | 10000 rest\n", 30)
+      == CommandResult { exit_code: 2, stderr: "crew-rules: roster:2: {message}\n" }
+  })
+}
