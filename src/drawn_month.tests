@@ -1,6 +1,7 @@
 // Random finished months, and what `next` should keep and tell of each, found by trying the rules
 // on each day and after each cut. This calls none of the program's functions.
 import random { Rng }
+import ./drawn_crew
 import ./drawn_roster { DrawnMember, draw_past }
 import ./drawn_rules { DrawnRule, RulesFile }
 import ./rules { Duty }
@@ -25,6 +26,13 @@ fn are_judged_alike(file: RulesFile, first: [Duty], second: [Duty]) -> Bool {
 }
 
 pub data DrawnPast { is_fresh: Bool, days: List<Duty> }
+
+// Writes the days as `next` does, with a space before them unless there are none.
+pub fn DrawnPast.spell(self, file: RulesFile) -> Text {
+  var words = @days.map(duty => file.names[duty])
+  if @is_fresh { words.insert(0, "fresh") }
+  drawn_crew.joined(words).map(stretch => " {stretch}").join(",")
+}
 
 pub fn worked(member: DrawnMember, is_fresh: Bool) -> DrawnPast {
   DrawnPast { is_fresh, days: member.past + member.slots.map(slot => slot[0]) }

@@ -8,6 +8,8 @@ import ./drawn_rules { RulesFile }
 import ./model
 import ./printed_table { PrintedRow }
 import ./rules { Duty }
+import ./drawn_table
+import ./drawn_slips
 
 const small_rules: [u8] = embed "../examples/small.rules"
 const trinidad_rules: [u8] = embed "../examples/trinidad.rules"
@@ -462,75 +464,6 @@ test "an empty rules file or a wrong command line exits with 2" with scenarios {
   })
 }
 
-// Takes a random walk from a state, and compares each row on the way with the written rules.
-fn expect_walk_agrees(
-  edit rng: random.Rng,
-  file: RulesFile,
-  rows: [PrintedRow],
-  start: Size,
-  days: Size,
-) {
-  var state = start, past: List<Duty> = copy rows[start].route
-  for _ in 0..days {
-    allowed = file.all_duties().filter(duty => rows[state].cells[duty] is not none)
-    expect allowed
-      == file.all_duties().filter(duty => not file.rules.any(rule => rule.forbids(past, duty)))
-    duty = rng.choice(allowed) else return
-    past.push(duty)
-    state = rows[state].cells[duty] else panic("the duty is allowed")
-  }
-}
-
-fn expect_shortest_routes(rows: [PrintedRow]) {
-  expect rows[0].route.is_empty()
-  for state, row in rows {
-    var reached = 0
-    for duty in row.route {
-      reached = rows[reached].cells[duty] else panic("a route is refused")
-    }
-
-    expect reached == state
-    for cell in row.cells {
-      expect rows[cell else continue].route.size <= row.route.size + 1
-    }
-  }
-}
-
-// Returns the duties that no row allows, of those that can be reached from this one.
-fn lost_duties(file: RulesFile, rows: [PrintedRow], start: Size) -> List<Duty> {
-  var reached: List<Size> = [start], done = 0
-  while done < reached.size {
-    for cell in rows[reached[done]].cells { reached.push_unique(cell else continue) }
-    done += 1
-  }
-
-  file.all_duties().filter(duty => reached.all(state => rows[state].cells[duty] is none))
-}
-
-fn expected_loss_warning(file: RulesFile, rows: [PrintedRow]) -> Text {
-  for state, row in rows {
-    lost = lost_duties(file, rows, state).map(duty => file.names[duty])
-    if not lost.is_empty() {
-      return "warning: the rules never again allow {lost.join(" or ")} after: {row.route_text}\n"
-    }
-  }
-
-  ""
-}
-
-fn expected_warning(file: RulesFile, rows: [PrintedRow]) -> Text {
-  dead_end = rows.first_where(row => row.cells.all(cell => cell is none))
-    else return expected_loss_warning(file, rows)
-  var warning = "warning: the rules allow no duty at all after: {dead_end.route_text}\n"
-  for duty, name in file.names {
-    rule = file.rules.first_where(rule => rule.forbids(dead_end.route, duty))
-      else panic("no rule forbids it")
-    warning.add("  {name} would break {rule.citation}\n")
-  }
-
-  warning
-}
-
 test "the table that's printed for a drawn file is exact and minimal" (seed: u64) with scenarios {
   var rng = random.new(seed)
   file = RulesFile.draw(edit rng)
@@ -538,14 +471,14 @@ test "the table that's printed for a drawn file is exact and minimal" (seed: u64
     outcome = run_command("table rules")
     expect outcome.exit_code == 0
     rows = printed_table.rows_of(outcome.stdout, file.names)
-    expect_shortest_routes(rows)
+    drawn_table.expect_shortest_routes(rows)
     differs = model.differences(rows.map(row => row.cells))
     for state in 0..rows.size {
-      expect_walk_agrees(edit rng, file, rows, state, 8)
+      drawn_table.expect_walk_agrees(edit rng, file, rows, state, 8)
       expect not differs[state][..state].has(false)
     }
 
-    expect outcome.stderr == expected_warning(file, rows)
+    expect outcome.stderr == drawn_table.expected_warning(file, rows)
   })
 }
 
@@ -557,7 +490,8 @@ test "both commands warn of the first row that has lost a duty" (seed: u64) with
       file = RulesFile.draw(edit rng)
       write_file("rules", file.lines.join("\n"))
       outcome = run_command("table rules")
-      warning = expected_warning(file, printed_table.rows_of(outcome.stdout, file.names))
+      warning =
+        drawn_table.expected_warning(file, printed_table.rows_of(outcome.stdout, file.names))
       expect outcome.exit_code == 0 and outcome.stderr == warning
       if not warning.contains("never again") { continue }
       member = DrawnMember.draw(edit rng, file)
@@ -635,18 +569,6 @@ test "a line without fresh is refused, or its report is right whatever came earl
   })
 }
 
-// Puts a word that means nothing on a line of its own, or among a line's words. Returns that line's
-// number.
-fn add_stray_word(edit rng: random.Rng, edit lines: List<Text>) -> Int {
-  index = rng.below(lines.size + 1)
-  if index == lines.size or rng.chance(0.2) { lines.insert(index, "") }
-  var words: List<Text> = lines[index].cut('#').0.words().map(word => "{word}")
-  first = if lines[index].has(':') { 1 } else { 0 }  // Any word can be part of a member's name.
-  words.insert(first + rng.below(words.size + 1 - first), "oops!")
-  lines[index] = words.join(" ")
-  index + 1
-}
-
 test "a stray word anywhere in either file is refused, and nothing is printed" (seed: u64)
     with scenarios {
   var rng = random.new(seed)
@@ -658,9 +580,9 @@ test "a stray word anywhere in either file is refused, and nothing is printed" (
   })
 
   place = if rng.chance(0.5) {
-    "rules:{add_stray_word(edit rng, edit rule_lines)}"
+    "rules:{drawn_slips.add_stray_word(edit rng, edit rule_lines)}"
   } else {
-    "roster:{add_stray_word(edit rng, edit roster_lines)}"
+    "roster:{drawn_slips.add_stray_word(edit rng, edit roster_lines)}"
   }
 
   with_rules(rule_lines.join("\n"), () => {
@@ -1002,14 +924,9 @@ test "rest that's owed from more than 28 days ago is still owed after next" with
   })
 }
 
-fn spell_past(file: RulesFile, is_from_fresh: Bool, days: [Duty]) -> Text {
-  var words = days.map(duty => file.names[duty])
-  if is_from_fresh { words.insert(0, "fresh") }
-  drawn_crew.joined(words).map(stretch => " {stretch}").join(",")
-}
-
 fn needs_fresh(file: RulesFile, days: [Duty]) -> Bool {
-  options("Ann:{spell_past(file, false, days)} |").exit_code == 2
+  past = DrawnPast { is_fresh: false, days }
+  options("Ann:{past.spell(file)} |").exit_code == 2
 }
 
 // Draws two more people to go with this member, and compares `next` with the model.
@@ -1028,7 +945,7 @@ fn expect_next_agrees(edit rng: random.Rng, file: RulesFile, first: DrawnMember)
 
     worked = drawn_month.worked(member, was_fresh)
     kept = drawn_month.new_past(file, worked, days => needs_fresh(file, days))
-    expected.add("{name}:{spell_past(file, kept.is_fresh, kept.days)} | 2 ?\n")
+    expected.add("{name}:{kept.spell(file)} | 2 ?\n")
     stderr.add(worked.warnings(file, name, member.slots.size))
 
     uncut = DrawnMember { past: worked.days, slots: List.filled(2, file.all_duties()) }
@@ -1213,31 +1130,12 @@ test "a name that's only a byte order mark is refused, as an empty one is" with 
   })
 }
 
-// Returns a name as it might be pasted, and the part of it that tells it from another.
-fn draw_name(edit rng: random.Rng) -> (Text, Text) {
-  counted: List<Text> = ["a", "é", "7", "|", "?", "'", "need", "fresh"]
-  ignored = " \t,\u{a0}\u{feff}\u{200b}\u{200e}\u{0}\u{1b}\u{7f}\u{fffd}\u{10fe80}".char_list()
-  var name = "", spelling = ""
-  for _ in 0..rng.below(7) {
-    if rng.chance(0.5) {
-      name.push_char(ignored[rng.below(ignored.size)])
-      continue
-    }
-
-    piece = counted[rng.below(counted.size)]
-    name.add(piece)
-    spelling.add(piece)
-  }
-
-  (name, spelling)
-}
-
 test "odd names are refused if they're blank or alike, and otherwise read back as themselves" (
   seed: u64,
 ) with scenarios {
   var rng = random.new(seed)
-  (first, first_spelling) = draw_name(edit rng)
-  (second, second_spelling) = draw_name(edit rng)
+  (first, first_spelling) = drawn_slips.draw_name(edit rng)
+  (second, second_spelling) = drawn_slips.draw_name(edit rng)
   crew = "# May\n{first}: fresh | day\n{second}: fresh | day\n"
   with_rules(short_runs, () => {
     // Without a "prefer" line, next prints a name at the very start of its file.
