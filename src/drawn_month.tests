@@ -3,7 +3,7 @@
 import random { Rng }
 import ./drawn_crew
 import ./drawn_roster { DrawnMember, draw_past }
-import ./drawn_rules { DrawnRule, RulesFile }
+import ./drawn_rules { DrawnRule, RulesFile, draw_until }
 import ./rules { Duty }
 
 // Some of the stretches are long, so that a debt can stay unpaid for more than 28 days.
@@ -14,6 +14,13 @@ pub fn draw_finished(edit rng: Rng, file: RulesFile, day_count: Size) -> DrawnMe
   }
 
   DrawnMember { past: draw_past(edit rng, file), slots: days[..day_count].map(duty => [duty]) }
+}
+
+pub fn draw_with_rules(edit rng: Rng) -> (RulesFile, DrawnMember) {
+  file = RulesFile.draw(edit rng)
+  day_count = rng.below(45)
+  member = draw_finished(edit rng, file, day_count)
+  (file, member)
 }
 
 // Drawn rules count up to 3 days, so any difference shows within 3 more days of one duty.
@@ -51,6 +58,17 @@ pub fn makes_up_breach(file: RulesFile, whole: DrawnPast, kept: DrawnPast) -> Bo
   file.rules.any(rule => any days_ago in 1..kept.days.size + 1 {
     kept.shows_breach(file, rule, days_ago) and not whole.shows_breach(file, rule, days_ago)
   })
+}
+
+// Returns rules and a month in which "fresh" before the last 28 days would make up a breach.
+pub fn draw_misread(edit rng: Rng) -> (RulesFile, DrawnMember) {
+  draw_until(
+    () => draw_with_rules(edit rng),
+    ((file, member)) => {
+      whole = worked(member, true)
+      makes_up_breach(file, whole, DrawnPast { is_fresh: true, days: whole.days.last_items(28) })
+    },
+  )
 }
 
 pub fn new_past(file: RulesFile, whole: DrawnPast, needs_fresh: fn([Duty]) -> Bool) -> DrawnPast {

@@ -1,7 +1,7 @@
 // Random lines of a roster file, and the report that each should get, found by trying every roster.
 // This calls none of the program's functions.
 import random { Rng }
-import ./drawn_rules { DrawnRule, RulesFile, some_of }
+import ./drawn_rules { DrawnRule, RulesFile, draw_until, some_of }
 import ./rules { Duties, Duty, FollowUp, Run }
 
 pub data DrawnMember { past: List<Duty>, slots: List<Duties> }
@@ -209,4 +209,16 @@ pub fn DrawnMember.plan_lines(self, file: RulesFile) -> List<Text> {
   }
 
   lines + dead_ends
+}
+
+// Returns rules and a member whose plan has a line that begins with `opening`.
+pub fn draw_with_line(edit rng: Rng, opening: Str) -> (RulesFile, DrawnMember) {
+  draw_until(
+    () => {
+      file = RulesFile.draw(edit rng)
+      member = DrawnMember.draw(edit rng, file)
+      (file, member)
+    },
+    ((file, member)) => member.plan_lines(file).any(line => line.starts_with(opening)),
+  )
 }

@@ -35,6 +35,14 @@ pub fn DrawnRule.forbids(self, past: [Duty], duty: Duty) -> Bool {
 
 pub fn RulesFile.all_duties(self) -> Duties { List.filled_by(@names.size, duty => duty) }
 
+// For a test of something that few drawn cases have.
+pub fn draw_until<T>(draw: fn() -> T, fits: fn(T) -> Bool) -> T {
+  loop {
+    drawn = draw()
+    if fits(drawn) { return drawn }
+  }
+}
+
 // Returns one or two of these duties, in order.
 pub fn some_of(edit rng: Rng, duties: Duties) -> Duties {
   rng.sample(duties, if duties.size > 1 and rng.chance(0.4) { 2 } else { 1 }).sorted()

@@ -4,7 +4,7 @@ import server/scenarios { CommandResult, run_command, write_file }
 import ./drawn_crew { DrawnCrew }
 import ./drawn_month { DrawnPast }
 import ./drawn_roster { DrawnMember }
-import ./drawn_rules { RulesFile }
+import ./drawn_rules { RulesFile, draw_until }
 import ./model
 import ./printed_table { PrintedRow }
 import ./rules { Duty }
@@ -33,8 +33,10 @@ const clash_warning = """
 
   """
 
+fn with_machine(scene: fn()) { scenarios.run(main, autostart: false, () => scene()) }
+
 fn with_rules(text: [u8], scene: fn()) {
-  scenarios.run(main, autostart: false, () => {
+  with_machine(() => {
     write_file("rules", text)
     scene()
   })
@@ -482,22 +484,27 @@ test "the table that's printed for a drawn file is exact and minimal" (seed: u64
   })
 }
 
-// Few drawn files can lose a duty for good, so this draws until one does.
+// Returns what `table` warns of for this file, having compared it with the model.
+fn checked_warning(file: RulesFile) -> Text {
+  write_file("rules", file.lines.join("\n"))
+  outcome = run_command("table rules")
+  warning = drawn_table.expected_warning(file, printed_table.rows_of(outcome.stdout, file.names))
+  expect outcome.exit_code == 0 and outcome.stderr == warning
+  warning
+}
+
+// Few drawn files can lose a duty for good. Those that are passed over are checked too.
 test "both commands warn of the first row that has lost a duty" (seed: u64) with scenarios {
   var rng = random.new(seed)
-  scenarios.run(main, autostart: false, () => {
-    loop {
-      file = RulesFile.draw(edit rng)
-      write_file("rules", file.lines.join("\n"))
-      outcome = run_command("table rules")
-      warning =
-        drawn_table.expected_warning(file, printed_table.rows_of(outcome.stdout, file.names))
-      expect outcome.exit_code == 0 and outcome.stderr == warning
-      if not warning.contains("never again") { continue }
-      member = DrawnMember.draw(edit rng, file)
-      expect options("Ann: fresh, {member.spell(edit rng, file)}").stderr == warning
-      return
-    }
+  with_machine(() => {
+    file = draw_until(
+      () => RulesFile.draw(edit rng),
+      drawn => checked_warning(drawn).contains("never again"),
+    )
+
+    member = DrawnMember.draw(edit rng, file)
+    warning = checked_warning(file)
+    expect options("Ann: fresh, {member.spell(edit rng, file)}").stderr == warning
   })
 }
 
@@ -528,25 +535,17 @@ test "the options that are printed for drawn files are what trying every roster 
   })
 }
 
-// Only about one drawn roster in a hundred leads to a dead end, so this draws until one does.
+// Only about one drawn roster in a hundred leads to a dead end.
 test "the dead ends that are named are what trying every way to go on finds" (seed: u64)
     with scenarios {
   var rng = random.new(seed)
-  wanted = each("Day ", "Days ", "Every way")
-  loop {
-    file = RulesFile.draw(edit rng)
-    member = DrawnMember.draw(edit rng, file)
-    plan = member.plan_lines(file)
-    if not plan.any(line => line.starts_with(wanted)) { continue }
-    with_rules(file.lines.join("\n"), () => {
-      outcome = options("Ann: fresh, {member.spell(edit rng, file)}")
-      expect outcome.exit_code == 0
-      expect unpadded_lines(outcome.stdout)[1..]
-        == member.breach_lines(file) + member.debt_lines(file) + plan
-    })
-
-    return
-  }
+  (file, member) = drawn_roster.draw_with_line(edit rng, each("Day ", "Days ", "Every way"))
+  with_rules(file.lines.join("\n"), () => {
+    outcome = options("Ann: fresh, {member.spell(edit rng, file)}")
+    expect outcome.exit_code == 0
+    expect unpadded_lines(outcome.stdout)[1..]
+      == member.breach_lines(file) + member.debt_lines(file) + member.plan_lines(file)
+  })
 }
 
 test "a line without fresh is refused, or its report is right whatever came earlier" (seed: u64)
@@ -785,14 +784,8 @@ test "what fill prints for drawn files is what trying every roster finds" (seed:
 test "fill avoids or marks the dead ends that trying every way to go on finds" (seed: u64)
     with scenarios {
   var rng = random.new(seed)
-  wanted = each("Day", "Every way")
-  loop {
-    file = RulesFile.draw(edit rng)
-    member = DrawnMember.draw(edit rng, file)
-    if not member.plan_lines(file).any(line => line.starts_with(wanted)) { continue }
-    expect_fill_agrees(edit rng, file, member)
-    return
-  }
+  (file, member) = drawn_roster.draw_with_line(edit rng, each("Day", "Every way"))
+  expect_fill_agrees(edit rng, file, member)
 }
 
 fn next(roster_text: [u8], days: Int) -> CommandResult {
@@ -960,27 +953,24 @@ fn expect_next_agrees(edit rng: random.Rng, file: RulesFile, first: DrawnMember)
 test "next keeps the fewest days that lose nothing, and options answers as for all" (seed: u64)
     with scenarios {
   var rng = random.new(seed)
-  file = RulesFile.draw(edit rng)
-  day_count = rng.below(45)
-  member = drawn_month.draw_finished(edit rng, file, day_count)
+  (file, member) = drawn_month.draw_with_rules(edit rng)
   with_rules(file.lines.join("\n"), () => expect_next_agrees(edit rng, file, member))
 }
 
-// Few drawn months would be misread with "fresh" before 28 days, so this draws until one is.
+// A month can only be misread if its last 28 days need "fresh". Those that are passed over for that
+// reason are checked too.
 test "next keeps the fewest days that make up no breach" (seed: u64) with scenarios {
   var rng = random.new(seed)
-  scenarios.run(main, autostart: false, () => {
-    loop {
-      file = RulesFile.draw(edit rng)
-      day_count = rng.below(45)
-      member = drawn_month.draw_finished(edit rng, file, day_count)
-      worked = drawn_month.worked(member, true)
-      usual = DrawnPast { is_fresh: true, days: worked.days.last_items(28) }
-      if not drawn_month.makes_up_breach(file, worked, usual) { continue }
-      write_file("rules", file.lines.join("\n"))
-      expect_next_agrees(edit rng, file, member)
-      if needs_fresh(file, usual.days) { return }
-    }
+  with_machine(() => {
+    _ = draw_until(
+      () => {
+        (file, member) = drawn_month.draw_misread(edit rng)
+        write_file("rules", file.lines.join("\n"))
+        expect_next_agrees(edit rng, file, member)
+        (file, drawn_month.worked(member, true))
+      },
+      ((file, worked)) => needs_fresh(file, worked.days.last_items(28)),
+    )
   })
 }
 
