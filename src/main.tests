@@ -1,107 +1,53 @@
 // These tests run the real main on a simulated machine.
 import random
 import server/scenarios { CommandResult, run_command, write_file }
+import ./commands/samples {
+  april_roster, clash_warning, clashing_rules, hitch_rules, manned_roster, march_roster, short_runs,
+  small_rules, trinidad_rules,
+}
 import ./drawn_crew { DrawnCrew }
 import ./drawn_month { DrawnPast }
 import ./drawn_roster { DrawnMember }
 import ./drawn_rules { RulesFile, draw_until }
-import ./model
-import ./printed_table { PrintedRow }
 import ./rules { Duty }
-import ./drawn_table
 import ./drawn_slips
 
-const small_rules: [u8] = embed "../examples/small.rules"
-const trinidad_rules: [u8] = embed "../examples/trinidad.rules"
-const march_roster: [u8] = embed "../examples/march.roster"
-const manned_roster: [u8] = embed "../examples/manned.roster"
-const april_roster: [u8] = embed "../examples/april.roster"
+pub fn with_machine(scene: fn()) { scenarios.run(main, autostart: false, () => scene()) }
 
-// After a night, the next day would have to be both rest and travel.
-const clashing_rules = """
-  duties night travel rest
-  at most 2 night in a row
-  after night take 1 rest
-  after night take 1 travel
-  """
-
-const clash_warning = """
-  warning: the rules allow no duty at all after: fresh, 2 night
-    night would break line 2 (at most 2 night in a row)
-    travel would break line 3 (after night take 1 rest)
-    rest would break line 4 (after night take 1 travel)
-
-  """
-
-fn with_machine(scene: fn()) { scenarios.run(main, autostart: false, () => scene()) }
-
-fn with_rules(text: [u8], scene: fn()) {
+pub fn with_rules(text: [u8], scene: fn()) {
   with_machine(() => {
     write_file("rules", text)
     scene()
   })
 }
 
-test "prints the table" with scenarios {
-  expected = """
-    7 states. Each cell is the state after that duty, or - if the duty isn't allowed.
-
-    state  day  night  rest  first reached by
-        0    1      2     0  fresh
-        1    3      4     0  fresh, 1 day
-        2    -      4     5  fresh, 1 night
-        3    5      6     0  fresh, 2 day
-        4    -      6     5  fresh, 1 day, 1 night
-        5    -      -     0  fresh, 1 night, 1 rest
-        6    -      -     5  fresh, 2 day, 1 night
-
-    """
-  with_rules(small_rules, () => {
-    expect run_command("table rules") == CommandResult { stdout: expected }
-  })
+pub fn options(roster_text: [u8]) -> CommandResult {
+  write_file("roster", roster_text)
+  run_command("options rules roster")
 }
 
-test "a rule that the others imply adds nothing to the table" with scenarios {
-  with_rules(trinidad_rules, () => {
-    write_file("more", concat([
-      trinidad_rules,
-      "at most 20 day in a row\nafter 3 night take 1 rest before day",
-    ]))
-    expect run_command("table rules").stdout.starts_with("72 states.")
-    expect run_command("table more") == run_command("table rules")
-  })
+pub fn fill(roster_text: [u8]) -> CommandResult {
+  write_file("roster", roster_text)
+  run_command("fill rules roster")
 }
 
-test "warns of rules that can leave someone with no duty" with scenarios {
-  with_rules(clashing_rules, () => {
-    outcome = run_command("table rules")
-    expect outcome.exit_code == 0 and outcome.stdout.starts_with("3 states.")
-    expect outcome.stderr == clash_warning
-  })
+pub fn next(roster_text: [u8], days: Int) -> CommandResult {
+  write_file("roster", roster_text)
+  run_command("next rules roster {days}")
 }
 
-test "both commands warn of rules that never let someone come off nights" with scenarios {
-  endless_nights = """
-    duties day night travel rest
-    offshore means day or night
-    after night take 2 rest
-    between offshore and rest take 1 travel
-    """
-  expected = """
-    4 states. Each cell is the state after that duty, or - if the duty isn't allowed.
+// Each command that reads a roster has to refuse this one. `message` begins with the line's number.
+pub fn expect_refused(roster_text: Str, message: Str) {
+  write_file("roster", roster_text)
+  for command in ["options rules roster", "fill rules roster", "next rules roster 30"] {
+    expect run_command(command)
+      == CommandResult { exit_code: 2, stderr: "crew-rules: roster:{message}\n" }
+  }
+}
 
-    state  day  night  travel  rest  first reached by
-        0    1      2       0     3  fresh
-        1    1      2       0     -  fresh, 1 day
-        2    -      2       -     -  fresh, 1 night
-        3    -      -       0     3  fresh, 1 rest
-
-    """
-  stderr = "warning: the rules never again allow day or travel or rest after: fresh, 1 night\n"
-  with_rules(endless_nights, () => {
-    expect run_command("table rules") == CommandResult { stdout: expected, stderr }
-    expect options("Ann: fresh |") == CommandResult { stdout: "Ann\n  No days to plan.\n", stderr }
-  })
+// The written cases check the layout, so the drawn ones compare just the words of each line.
+pub fn unpadded_lines(output: Str) -> List<Text> {
+  output.lines().map(line => line.words().list().join(" "))
 }
 
 test "a bad or missing rules file prints no table" with scenarios {
@@ -126,11 +72,6 @@ test "a between line with a duty on both sides is refused" with scenarios {
     expect run_command("table rules")
       == CommandResult { exit_code: 2, stderr: "crew-rules: rules:3: night is on both sides\n" }
   })
-}
-
-fn options(roster_text: [u8]) -> CommandResult {
-  write_file("roster", roster_text)
-  run_command("options rules roster")
 }
 
 test "shows what each member owes and may take" with scenarios {
@@ -275,29 +216,6 @@ test "names just the rules that together leave no way through" with scenarios {
   })
 }
 
-test "planning warns of a dead end too" with scenarios {
-  expected = """
-    Ann
-      This roster can't be completed: day 3 has no possible duty, because of
-        line 2 (at most 2 night in a row)
-        line 3 (after night take 1 rest)
-        line 4 (after night take 1 travel)
-
-    """
-  with_rules(clashing_rules, () => {
-    expect options("Ann: fresh | night ? ?")
-      == CommandResult { exit_code: 1, stdout: expected, stderr: clash_warning }
-  })
-}
-
-const hitch_rules = """
-  duties day travel rest course
-  work means day or travel or course
-  at least 7 day in a row
-  at most 14 work in a row
-  between day and rest take 1 travel
-  """
-
 test "says which offers lead to a dead end after the roster" with scenarios {
   crew = """
     Ravi: fresh, 2 rest, 6 course, travel | 3 ?
@@ -363,22 +281,6 @@ test "a dead end that only a breach reaches is told too, even with no days to pl
   )
 }
 
-// Bo's past gives the second trap the lower number in the table that the crew is planned from.
-test "the warning is about the first row that table prints, whoever is planned" with scenarios {
-  two_traps = """
-    duties day night travel rest
-    after day take 1 rest
-    after day take 1 travel
-    after night take 1 rest
-    after night take 1 travel
-    """
-  stderr = "warning: the rules never again allow night or travel or rest after: fresh, 1 day\n"
-  with_rules(two_traps, () => {
-    expect run_command("table rules").stderr == stderr
-    expect options("Bo: fresh, night | ?").stderr == stderr
-  })
-}
-
 test "a mistake in a roster stops the whole run" with scenarios {
   with_rules(small_rules, () => {
     expect options("Ann: fresh | ?\nBo: fresh | dya") == CommandResult {
@@ -387,8 +289,6 @@ test "a mistake in a roster stops the whole run" with scenarios {
     }
   })
 }
-
-const short_runs = "duties day rest\nat most 3 day in a row"
 
 test "a member may have 10,000 days on each side of the |" with scenarios {
   expected = """
@@ -464,53 +364,6 @@ test "an empty rules file or a wrong command line exits with 2" with scenarios {
       == CommandResult { exit_code: 2, stderr: "crew-rules: rules: there's no \"duties\" line\n" }
     expect run_command(each("", "options rules", "compile rules")).exit_code == 2
   })
-}
-
-test "the table that's printed for a drawn file is exact and minimal" (seed: u64) with scenarios {
-  var rng = random.new(seed)
-  file = RulesFile.draw(edit rng)
-  with_rules(file.lines.join("\n"), () => {
-    outcome = run_command("table rules")
-    expect outcome.exit_code == 0
-    rows = printed_table.rows_of(outcome.stdout, file.names)
-    drawn_table.expect_shortest_routes(rows)
-    differs = model.differences(rows.map(row => row.cells))
-    for state in 0..rows.size {
-      drawn_table.expect_walk_agrees(edit rng, file, rows, state, 8)
-      expect not differs[state][..state].has(false)
-    }
-
-    expect outcome.stderr == drawn_table.expected_warning(file, rows)
-  })
-}
-
-// Returns what `table` warns of for this file, having compared it with the model.
-fn checked_warning(file: RulesFile) -> Text {
-  write_file("rules", file.lines.join("\n"))
-  outcome = run_command("table rules")
-  warning = drawn_table.expected_warning(file, printed_table.rows_of(outcome.stdout, file.names))
-  expect outcome.exit_code == 0 and outcome.stderr == warning
-  warning
-}
-
-// Few drawn files can lose a duty for good. Those that are passed over are checked too.
-test "both commands warn of the first row that has lost a duty" (seed: u64) with scenarios {
-  var rng = random.new(seed)
-  with_machine(() => {
-    file = draw_until(
-      () => RulesFile.draw(edit rng),
-      drawn => checked_warning(drawn).contains("never again"),
-    )
-
-    member = DrawnMember.draw(edit rng, file)
-    warning = checked_warning(file)
-    expect options("Ann: fresh, {member.spell(edit rng, file)}").stderr == warning
-  })
-}
-
-// The tests above check the layout, so the drawn ones compare just the words of each line.
-fn unpadded_lines(output: Str) -> List<Text> {
-  output.lines().map(line => line.words().list().join(" "))
 }
 
 test "the options that are printed for drawn files are what trying every roster finds" (seed: u64)
@@ -589,11 +442,6 @@ test "a stray word anywhere in either file is refused, and nothing is printed" (
     expect outcome.exit_code == 2 and outcome.stdout == ""
     expect outcome.stderr.starts_with("crew-rules: {place}: expected ")
   })
-}
-
-fn fill(roster_text: [u8]) -> CommandResult {
-  write_file("roster", roster_text)
-  run_command("fill rules roster")
 }
 
 test "fill prints prefer, the needs, the crew and the shortages" with scenarios {
@@ -734,7 +582,7 @@ test "a name that fill prints can't send commands to the terminal" with scenario
   })
 }
 
-test "both commands refuse a need on a day that's in nobody's roster" with scenarios {
+test "options and fill refuse a need on a day that's in nobody's roster" with scenarios {
   with_rules(short_runs, () => {
     write_file("roster", "prefer rest\nneed 1 day on 4-6\nAnil: fresh | 5 ?\n")
     expect run_command("{each("fill", "options")} rules roster") == CommandResult {
@@ -786,11 +634,6 @@ test "fill avoids or marks the dead ends that trying every way to go on finds" (
   var rng = random.new(seed)
   (file, member) = drawn_roster.draw_with_line(edit rng, each("Day", "Every way"))
   expect_fill_agrees(edit rng, file, member)
-}
-
-fn next(roster_text: [u8], days: Int) -> CommandResult {
-  write_file("roster", roster_text)
-  run_command("next rules roster {days}")
 }
 
 test "next keeps prefer, the needs without on, and the crew, as fill prints them" with scenarios {
@@ -894,13 +737,6 @@ test "next refuses what options does, even in a part that it would drop" with sc
   })
 }
 
-test "next warns of the rules, and carries someone into a dead end" with scenarios {
-  with_rules(clashing_rules, () => {
-    expect next("Ann: fresh | 2 night", 3)
-      == CommandResult { stdout: "Ann: fresh, 2 night | 3 ?\n", stderr: clash_warning }
-  })
-}
-
 test "rest that's owed from more than 28 days ago is still owed after next" with scenarios {
   expected = """
     Ann
@@ -972,15 +808,6 @@ test "next keeps the fewest days that make up no breach" (seed: u64) with scenar
       ((file, worked)) => needs_fresh(file, worked.days.last_items(28)),
     )
   })
-}
-
-// Each command that reads a roster has to refuse this one. `message` begins with the line's number.
-fn expect_refused(roster_text: Str, message: Str) {
-  write_file("roster", roster_text)
-  for command in ["options rules roster", "fill rules roster", "next rules roster 30"] {
-    expect run_command(command)
-      == CommandResult { exit_code: 2, stderr: "crew-rules: roster:{message}\n" }
-  }
 }
 
 test "a count that's written after its duty is refused" with scenarios {
@@ -1142,13 +969,6 @@ test "odd names are refused if they're blank or alike, and otherwise read back a
         }
       }
     }
-  })
-}
-
-test "a rule that another implies adds no state, whatever its case" with scenarios {
-  with_rules(small_rules, () => {
-    write_file("more", concat([small_rules, "At most 5 NIGHT in a row  # line 2 implies this\n"]))
-    expect run_command("table more") == run_command("table rules")
   })
 }
 
