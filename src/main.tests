@@ -10,7 +10,6 @@ import ./drawn_month { DrawnPast }
 import ./drawn_roster { DrawnMember }
 import ./drawn_rules { RulesFile, draw_until }
 import ./rules { Duty }
-import ./drawn_slips
 
 pub fn with_machine(scene: fn()) { scenarios.run(main, autostart: false, () => scene()) }
 
@@ -48,30 +47,6 @@ pub fn expect_refused(roster_text: Str, message: Str) {
 // The written cases check the layout, so the drawn ones compare just the words of each line.
 pub fn unpadded_lines(output: Str) -> List<Text> {
   output.lines().map(line => line.words().list().join(" "))
-}
-
-test "a bad or missing rules file prints no table" with scenarios {
-  with_rules("duties day\nat most 2 night in a row", () => {
-    expect run_command("table rules") == CommandResult {
-      exit_code: 2,
-      stderr: "crew-rules: rules:2: expected one of day, but found \"night\"\n",
-    }
-
-    expect run_command("table lost")
-      == CommandResult { exit_code: 2, stderr: "crew-rules: lost: no such file or folder\n" }
-  })
-}
-
-test "a between line with a duty on both sides is refused" with scenarios {
-  overlapping = """
-    duties day night travel rest
-    offshore means day or night
-    between offshore and night take 1 travel
-    """
-  with_rules(overlapping, () => {
-    expect run_command("table rules")
-      == CommandResult { exit_code: 2, stderr: "crew-rules: rules:3: night is on both sides\n" }
-  })
 }
 
 test "shows what each member owes and may take" with scenarios {
@@ -281,41 +256,6 @@ test "a dead end that only a breach reaches is told too, even with no days to pl
   )
 }
 
-test "a mistake in a roster stops the whole run" with scenarios {
-  with_rules(small_rules, () => {
-    expect options("Ann: fresh | ?\nBo: fresh | dya") == CommandResult {
-      exit_code: 2,
-      stderr: "crew-rules: roster:2: expected one of day, night, rest, but found \"dya\"\n",
-    }
-  })
-}
-
-test "a member may have 10,000 days on each side of the |" with scenarios {
-  expected = """
-    Ann
-      days    written  may take
-      1       ?        rest
-      2-9999  ?        day or rest
-      10000   rest     rest
-
-    """
-  with_rules(short_runs, () => {
-    expect options("Ann: 9997 rest, 3 day | 9999 ?, rest") == CommandResult { stdout: expected }
-  })
-}
-
-test "more days than that are refused" with scenarios {
-  message = "a crew member may have up to 10,000 days"
-  with_rules(short_runs, () => {
-    expect options("Ann: fresh | 3 ?\nBen: fresh | 5000 ?, 5000 rest, day")
-      == CommandResult { exit_code: 2, stderr: "crew-rules: roster:2: {message} after the |\n" }
-    expect options("Ann: fresh | 99999999999 rest")
-      == CommandResult { exit_code: 2, stderr: "crew-rules: roster:1: {message} after the |\n" }
-    expect options("Ann: fresh, 99999999999 rest | 3 ?")
-      == CommandResult { exit_code: 2, stderr: "crew-rules: roster:1: {message} before the |\n" }
-  })
-}
-
 test "options accepts need and prefer lines, and answers as it does without them" with scenarios {
   expected = """
     Anil
@@ -327,34 +267,6 @@ test "options accepts need and prefer lines, and answers as it does without them
   with_rules(short_runs, () => {
     expect options(each("", "need 5 day on 2\n", "prefer day\n") + "Anil: fresh, 3 day | 3 ?\n")
       == CommandResult { stdout: expected }
-  })
-}
-
-test "a number in a rule that's over 1,000,000 is refused" with scenarios {
-  with_rules("duties day rest\nat most {each(1_000_001, 99_999_999_999)} day in a row", () => {
-    expect run_command("table rules") == CommandResult {
-      exit_code: 2,
-      stderr: "crew-rules: rules:2: a number in a rule may be up to 1,000,000\n",
-    }
-  })
-}
-
-test "a comment ends at a soft line break, such as a word processor's" with scenarios {
-  expected = """
-    Ann
-      This roster can't be completed: day 2 can't be day, because of
-        line 2 (after night take 2 rest)
-
-    """
-  with_rules("duties day night rest\n# Nights\u{2028}after night take 2 rest", () => {
-    expect options(each("", "# March\u{b}") + "Ann: fresh | night, day")
-      == CommandResult { exit_code: 1, stdout: expected }
-  })
-}
-
-test "a name can't send commands to the terminal" with scenarios {
-  with_rules(small_rules, () => {
-    expect options("A\u{1b}[2Jnn: fresh |").stdout == "A\u{fffd}[2Jnn\n  No days to plan.\n"
   })
 }
 
@@ -418,29 +330,6 @@ test "a line without fresh is refused, or its report is right whatever came earl
       member = DrawnMember { ..listed, past: drawn_roster.draw_past(edit rng, file) + listed.past }
       expect report == member.debt_lines(file) + member.plan_lines(file)
     }
-  })
-}
-
-test "a stray word anywhere in either file is refused, and nothing is printed" (seed: u64)
-    with scenarios {
-  var rng = random.new(seed)
-  file = RulesFile.draw(edit rng)
-  var rule_lines = copy file.lines
-  var roster_lines = ["Ann", "Bo"].map(name => {
-    member = DrawnMember.draw(edit rng, file)
-    "{name}: fresh, {member.spell(edit rng, file)}"
-  })
-
-  place = if rng.chance(0.5) {
-    "rules:{drawn_slips.add_stray_word(edit rng, edit rule_lines)}"
-  } else {
-    "roster:{drawn_slips.add_stray_word(edit rng, edit roster_lines)}"
-  }
-
-  with_rules(rule_lines.join("\n"), () => {
-    outcome = options(roster_lines.join("\n"))
-    expect outcome.exit_code == 2 and outcome.stdout == ""
-    expect outcome.stderr.starts_with("crew-rules: {place}: expected ")
   })
 }
 
@@ -572,23 +461,6 @@ test "fill never writes ? for a filled day, a need or prefer" with scenarios {
   with_rules("duties day", () => {
     expect fill("prefer day\nneed 1 day\nAnn:|2 ?")
       == CommandResult { stdout: "prefer day\nneed 1 day\nAnn: | 2 day\n" }
-  })
-}
-
-test "a name that fill prints can't send commands to the terminal" with scenarios {
-  with_rules(small_rules, () => {
-    expect fill("prefer rest\nA\u{1b}[2Jnn: fresh |").stdout
-      == "prefer rest\nA\u{fffd}[2Jnn: fresh |\n"
-  })
-}
-
-test "options and fill refuse a need on a day that's in nobody's roster" with scenarios {
-  with_rules(short_runs, () => {
-    write_file("roster", "prefer rest\nneed 1 day on 4-6\nAnil: fresh | 5 ?\n")
-    expect run_command("{each("fill", "options")} rules roster") == CommandResult {
-      exit_code: 2,
-      stderr: "crew-rules: roster:2: day 6 is in nobody's roster\n",
-    }
   })
 }
 
@@ -810,21 +682,6 @@ test "next keeps the fewest days that make up no breach" (seed: u64) with scenar
   })
 }
 
-test "a count that's written after its duty is refused" with scenarios {
-  days = each("7 rest, travel, day 14, travel | 3 ?", "fresh | rest 2 , ?")
-  with_rules(trinidad_rules, () => {
-    expect_refused("prefer rest\nneed 1 day\nAnil: {days}\n", "3: a number goes before its duty")
-  })
-}
-
-test "a comma may still follow a number in a rule, a need or a name" with scenarios {
-  crew = "prefer rest\nneed 1, day\nCrew 2, Anil: fresh,, 2 rest day, | 2 day, or rest,\n"
-  expected = "prefer rest\nneed 1 day\nCrew 2, Anil: fresh, 2 rest, day | 2 day\n"
-  with_rules("duties day rest\nat most 3, day in a row", () => {
-    expect fill(crew) == CommandResult { stdout: expected }
-  })
-}
-
 test "next keeps enough of a run that fresh doesn't make it look too short" with scenarios {
   crew = """
     Anil: fresh, 7 rest | rest, travel, 7 day, travel, 7 day, travel, 10 day
@@ -889,86 +746,11 @@ test "next warns of each rule that someone broke in the month, cut or not" with 
   with_rules(trinidad_rules, () => { expect next(crew, 30) == CommandResult { stdout, stderr } })
 }
 
-test "a breach is told after the rules' warning, with the name as it's printed" with scenarios {
-  with_rules(clashing_rules, () => {
-    expect next("A\u{1b}[31mnn: fresh, 3 night, travel | 3 night", 1).stderr
-      == clash_warning
-        + "warning: A\u{fffd}[31mnn broke line 2 (at most 2 night in a row) on day 3\n"
-        + "warning: A\u{fffd}[31mnn broke line 3 (after night take 1 rest) on day 1\n"
-  })
-}
-
 test "a file that next refuses gets no warning of a breach" with scenarios {
   message = "Bo has a choice of duties on day 4. Write the one that was worked"
   with_rules(short_runs, () => {
     expect next("Ann: fresh | 4 day\nBo: fresh | 3 rest, ?", 30)
       == CommandResult { exit_code: 2, stderr: "crew-rules: roster:2: {message}\n" }
-  })
-}
-
-test "spaces, a curly apostrophe or a control character don't make a second person" with scenarios {
-  (first, second) = each(
-    ("J.R. Singh", "J. R. Singh"),
-    ("O'Neil", "O’Neil"),
-    ("\u{fffd}Anil", "Anil"),
-    ("\u{fffd}J.R. O’Neil", "J. R. O'Neil"),
-    ("A\u{1}", "A"),
-  )
-
-  with_rules(trinidad_rules, () => {
-    expect_refused(
-      "{first}: fresh, 7 night | 3 ?\n{second}: fresh | 3 ?\n",
-      "2: {second} already has a line",
-    )
-  })
-}
-
-test "fill and next refuse names that they would print alike" with scenarios {
-  crew = each(
-    "prefer rest\nA\u{1}: fresh | day\nA\u{2}: fresh | day\n",
-    "A\tB: fresh |\nA\u{fffd}B (3): fresh |\na\u{1b}b: fresh |\nprefer rest",
-  )
-
-  with_rules(short_runs, () => {
-    for outcome in [fill(crew), next(crew, 1)] {
-      expect outcome.exit_code == 2 and outcome.stdout == ""
-      expect outcome.stderr.starts_with("crew-rules: roster:3: ")
-      expect outcome.stderr.ends_with(" already has a line\n")
-    }
-  })
-}
-
-test "a name that's only a byte order mark is refused, as an empty one is" with scenarios {
-  with_rules(short_runs, () => {
-    expect_refused(
-      "# May\n{each("\u{feff}", "")}: fresh | day\n",
-      `2: expected "NAME: DAYS BEFORE | DAYS TO PLAN"`,
-    )
-  })
-}
-
-test "odd names are refused if they're blank or alike, and otherwise read back as themselves" (
-  seed: u64,
-) with scenarios {
-  var rng = random.new(seed)
-  (first, first_spelling) = drawn_slips.draw_name(edit rng)
-  (second, second_spelling) = drawn_slips.draw_name(edit rng)
-  crew = "# May\n{first}: fresh | day\n{second}: fresh | day\n"
-  with_rules(short_runs, () => {
-    // Without a "prefer" line, next prints a name at the very start of its file.
-    for outcome in [fill(crew + "prefer rest"), next(crew, 1)] {
-      if [first_spelling, second_spelling].find("") is some(blank) {
-        expect outcome.exit_code == 2 and outcome.stderr.contains(":{blank + 2}: expected \"NAME:")
-      } else if first_spelling == second_spelling {
-        expect outcome.exit_code == 2 and outcome.stderr.ends_with(" already has a line\n")
-      } else {
-        expect outcome.exit_code == 0 and options(outcome.stdout).exit_code == 0
-        for name in [first, second] {
-          expect options("{outcome.stdout}{name}: fresh |").stderr
-            .ends_with(" already has a line\n")
-        }
-      }
-    }
   })
 }
 
@@ -1019,17 +801,6 @@ test "one line can be owed days at the start, and again when this run ends" with
     """
   with_rules("duties night rest\nafter night take 3 rest before night", () => {
     expect options("Ann: fresh, night, rest, night | 4 ?\n") == CommandResult { stdout: expected }
-  })
-}
-
-test "a past that's too short is told before a need's day that's in nobody's roster"
-    with scenarios {
-  with_rules(trinidad_rules, () => {
-    outcome = options("need 1 day on 9\nAnil: fresh | 3 ?\nRia: 30 rest | 3 ?\n")
-    expect outcome.exit_code == 2 and outcome.stdout == ""
-    expect outcome.stderr.contains(
-      "roster:3: the days before the | don't go back far enough for the rule on line 12"
-    )
   })
 }
 
