@@ -29,6 +29,42 @@ test "a past that's too short could hide a debt or the start of a run" {
   expect listed([rest, night]).settles(at_most_two)
 }
 
+test "no earlier days change what may follow a past that settles a rule" (seed: u64) {
+  var rng = random.new(seed)
+  rule = model.random_rule(edit rng)
+  past = listed(model.random_days(edit rng, 6))
+  if not past.settles(rule) { return }
+  for earlier in model.all_rosters(3) {
+    for roster in model.all_rosters(3) {
+      expect model.accepts([rule], earlier + past.days, roster)
+        == model.accepts([rule], past.days, roster)
+    }
+  }
+}
+
+// Returns every list of so many days, from the model's duties and one that no rule names.
+fn any_days(size: Size) -> List<List<Duty>> {
+  var lists: List<List<Duty>> = [[]]
+  for _ in 0..size {
+    lists = lists.flat_map(days => List.filled_by(model.duty_count + 1, duty => days + [duty]))
+  }
+
+  lists
+}
+
+test "a past is only refused if some earlier days would change what may follow it" (seed: u64) {
+  var rng = random.new(seed)
+  rule = model.random_rule(edit rng)
+  days = model.random_days(edit rng, 6)
+  rosters = any_days(2)
+  for size in 0..=days.size {
+    past = listed(days[..size])
+    expect past.settles(rule) or any_days(4).any(earlier => rosters.any(roster => {
+      model.accepts([rule], earlier + past.days, roster) != model.accepts([rule], past.days, roster)
+    }))
+  }
+}
+
 test "debts" {
   expect fresh([night]).debt(two_rest) == Debt { when_run_ends: 2 }
   expect fresh([night, travel]).debt(two_rest) == Debt { now: 2 }
@@ -81,42 +117,6 @@ test "a run isn't called too short if it may have begun before the listed days" 
   expect listed([night, rest]).last_breach(at_least_three) is none
   expect fresh([night, rest]).last_breach(at_least_three) == 1
   expect listed([night, night, night, night, rest]).last_breach(at_most_two) == 2
-}
-
-test "no earlier days change what may follow a past that settles a rule" (seed: u64) {
-  var rng = random.new(seed)
-  rule = model.random_rule(edit rng)
-  past = listed(model.random_days(edit rng, 6))
-  if not past.settles(rule) { return }
-  for earlier in model.all_rosters(3) {
-    for roster in model.all_rosters(3) {
-      expect model.accepts([rule], earlier + past.days, roster)
-        == model.accepts([rule], past.days, roster)
-    }
-  }
-}
-
-// Returns every list of so many days, from the model's duties and one that no rule names.
-fn any_days(size: Size) -> List<List<Duty>> {
-  var lists: List<List<Duty>> = [[]]
-  for _ in 0..size {
-    lists = lists.flat_map(days => List.filled_by(model.duty_count + 1, duty => days + [duty]))
-  }
-
-  lists
-}
-
-test "a past is only refused if some earlier days would change what may follow it" (seed: u64) {
-  var rng = random.new(seed)
-  rule = model.random_rule(edit rng)
-  days = model.random_days(edit rng, 6)
-  rosters = any_days(2)
-  for size in 0..=days.size {
-    past = listed(days[..size])
-    expect past.settles(rule) or any_days(4).any(earlier => rosters.any(roster => {
-      model.accepts([rule], earlier + past.days, roster) != model.accepts([rule], past.days, roster)
-    }))
-  }
 }
 
 test "a breach that's reported happened, whatever came earlier" (seed: u64) {

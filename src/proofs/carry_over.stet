@@ -91,71 +91,6 @@ proof fn meeting_is_enough(past: Past, rule: Rule, highest: Counter) {
   }
 }
 
-proof fn alike_counters_judge_alike(rule: Rule, first: [Duty], second: [Duty]) {
-  require counter.simplified(rule, counter.replay(rule, Counter {}, first, first.size))
-    == counter.simplified(rule, counter.replay(rule, Counter {}, second, second.size))
-  claim judges_alike(rule, first, second)
-
-  prove every roster: List<Duty> {
-    every day in 0..roster.size {
-      breaks(rule, first + roster, first.size + day)
-        == breaks(rule, second + roster, second.size + day)
-    }
-  } by {
-    counter.replay_joined(rule, Counter {}, first, roster, day)
-    counter.replay_joined(rule, Counter {}, second, roster, day)
-    counter.alike_counters_stay_alike(
-      rule,
-      counter.replay(rule, Counter {}, first, first.size),
-      counter.replay(rule, Counter {}, second, second.size),
-      roster,
-      day,
-    )
-    counter.matches_rule(rule, first + roster, first.size + day)
-  }
-}
-
-// Counting from a later day gives a counter that's no higher.
-pub proof fn more_days_lose_nothing(whole: Past, rule: Rule, fewer: Size, more: Size) {
-  require fewer <= more <= whole.days.size and whole.can_cut_to(fewer, rule)
-  claim judges_alike(rule, whole.days, whole.days.last_items(more))
-
-  highest = Past { is_from_fresh: false, days: [] }.highest_start(rule)
-  cut = whole.days[..whole.days.size - more]
-  added = whole.days[whole.days.size - more..whole.days.size - fewer]
-  latest = whole.days.last_items(fewer)
-  prove whole.days == cut + added + latest and whole.days.last_items(more) == added + latest
-  after_cut = counter.replay(rule, Counter {}, cut, cut.size)
-  low = counter.replay(rule, Counter {}, added, added.size)
-  high = counter.replay(rule, after_cut, added, added.size)
-  replay_stays_below(rule, highest, Counter {}, cut, cut.size)
-  replay_keeps_order(rule, highest, Counter {}, after_cut, added, added.size)
-  replay_keeps_order(rule, highest, Counter {}, low, latest, latest.size)
-  replay_keeps_order(rule, highest, low, high, latest, latest.size)
-  counter.replay_joined(rule, Counter {}, cut, added, added.size)
-  counter.replay_joined(rule, Counter {}, cut + added, latest, latest.size)
-  counter.replay_joined(rule, Counter {}, added, latest, latest.size)
-  alike_counters_judge_alike(rule, whole.days, whole.days.last_items(more))
-}
-
-// The runs that ended before the roster ask for just what the counter says is owed.
-proof fn earlier_runs_leave_the_counted_debt(
-  follow_up: FollowUp,
-  past: [Duty],
-  roster: [Duty],
-  day: Int,
-) {
-  require 0 <= day < roster.size
-  claim (days_had(follow_up.owed, roster, 0, day)
-      < counter.replay(:follow_up(follow_up), Counter {}, past, past.size).owed)
-    == any end in 0..past.size {
-      ends_run(follow_up.run, past + roster, end)
-        and days_had(follow_up.owed, past + roster, end, past.size + day) < follow_up.days
-    }
-
-  counter.replay_counts_debt(follow_up, past, past.size)
-}
-
 // A past that goes back far enough still does once more days have been added to it.
 pub proof fn later_days_stay_settled(rule: Rule, past: Past, later: [Duty], whole: Past) {
   require past.settles(rule)
@@ -175,63 +110,5 @@ pub proof fn later_days_stay_settled(rule: Rule, past: Past, later: [Duty], whol
       later,
       later.size - 1,
     )
-  }
-}
-
-// The day ends a run that began with the first listed day, under a rule that wants it longer.
-spec fn may_be_excused(rule: Rule, days: [Duty], day: Int) -> Bool {
-  rule is :at_least(least) and has_run(least.duties, days, day, day)
-}
-
-proof fn only_a_first_run_is_excused(rule: Rule, is_from_fresh: Bool, days: [Duty], day: Int) {
-  claim shows_breach(rule, is_from_fresh, days, day)
-    == (breaks(rule, days, day) and (is_from_fresh or not may_be_excused(rule, days, day)))
-
-  if not breaks(rule, days, day) { return }
-  if may_be_excused(rule, days, day) {
-    excuse: List<Duty> = List.filled(rule.run().days, days[0])
-    prove not breaks(rule, excuse + days, excuse.size + day)
-  }
-}
-
-proof fn highest_start_lasts_one_run(least: Run, highest: Counter, days: [Duty], day: Int) {
-  require is_highest(:at_least(least), highest) and 0 <= day <= days.size
-  claim counter.replay(:at_least(least), highest, days, day)
-    == if has_run(least.duties, days, day, day) {
-      highest
-    } else {
-      counter.replay(:at_least(least), Counter {}, days, day)
-    }
-
-  if day > 0 { highest_start_lasts_one_run(least, highest, days, day - 1) }
-}
-
-proof fn two_starts_show_breaches(past: Past, rule: Rule, highest: Counter, day: Int) {
-  require 0 <= day < past.days.size
-  require if past.is_from_fresh { highest == Counter {} } else { is_highest(rule, highest) }
-  claim shows_breach(rule, past.is_from_fresh, past.days, day)
-    == (not counter.allows(rule, counter.replay(rule, Counter {}, past.days, day), past.days[day])
-      and not counter.allows(rule, counter.replay(rule, highest, past.days, day), past.days[day]))
-
-  counter.matches_rule(rule, past.days, day)
-  if past.is_from_fresh { return }
-  only_a_first_run_is_excused(rule, false, past.days, day)
-  if rule is :at_least(least) {
-    highest_start_lasts_one_run(least, highest, past.days, day)
-  } else {
-    replay_keeps_order(rule, highest, Counter {}, highest, past.days, day)
-  }
-}
-
-// A cut can only make up a breach with "fresh" before it, and then only of an "at least" rule.
-pub proof fn cut_shows_no_more(whole: Past, rule: Rule, start: Int, cut: Past) {
-  require 0 <= start <= whole.days.size and cut.days == whole.days[start..]
-  require if cut.is_from_fresh and rule is :at_least(_) { whole.can_start_fresh(rule, start) }
-  claim every day in 0..cut.days.size {
-    if shows_breach(rule, cut.is_from_fresh, cut.days, day) {
-      shows_breach(rule, whole.is_from_fresh, whole.days, start + day)
-    }
-  } by {
-    only_a_first_run_is_excused(rule, cut.is_from_fresh, cut.days, day)
   }
 }
