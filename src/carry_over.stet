@@ -12,9 +12,7 @@ pub data Past { is_from_fresh: Bool, days: List<Duty> }
 
 // Returns the highest counter that unlisted days could have left when the listed ones began.
 fn Past.highest_start(self, rule: Rule) -> Counter {
-  if @is_from_fresh { return Counter {} }
-  owed = if rule is :follow_up(follow_up) { follow_up.days } else { 0 }
-  Counter { run: rule.run().days, owed }
+  if @is_from_fresh { Counter {} } else { counter.highest(rule) }
 }
 
 // Returns what the listed days carry into the roster, by default after a fresh start.

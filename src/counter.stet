@@ -12,6 +12,12 @@ pub data Counter {
   owed: Count = 0,  // The days of follow-up that are left from a run that has ended.
 }
 
+// Returns a counter that no days can go above, in either of its numbers.
+pub fn highest(rule: Rule) -> Counter {
+  owed = if rule is :follow_up(follow_up) { follow_up.days } else { 0 }
+  Counter { run: rule.run().days, owed }
+}
+
 // Returns the days that are owed on the morning of `duty`, which may itself end the run.
 fn due(follow_up: FollowUp, counter: Counter, duty: Duty) -> Count {
   is_ending = counter.run >= follow_up.run.days and not follow_up.run.duties.has(duty)

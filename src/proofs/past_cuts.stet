@@ -31,7 +31,7 @@ pub proof fn more_days_lose_nothing(whole: Past, rule: Rule, fewer: Size, more: 
   require fewer <= more <= whole.days.size and whole.can_cut_to(fewer, rule)
   claim judges_alike(rule, whole.days, whole.days.last_items(more))
 
-  highest = Past { is_from_fresh: false, days: [] }.highest_start(rule)
+  highest = counter.highest(rule)
   cut = whole.days[..whole.days.size - more]
   added = whole.days[whole.days.size - more..whole.days.size - fewer]
   latest = whole.days.last_items(fewer)
