@@ -13,6 +13,7 @@ import ./roster_report
 import ./rulebook { Rulebook }
 import ./table_report
 import ./words { Mistake }
+import ./worked
 
 // Compiles crew work and rest rules into a table of the duties that may be taken next.
 type Command =
@@ -94,13 +95,11 @@ fn print_filled(rules_file: cli.File, roster_file: cli.File) -> u8 {
 fn print_next(rules_file: cli.File, roster_file: cli.File, days: BlankDays) -> u8 {
   book = read_rules(rules_file)
   file = read_roster(book, roster_file)
-  pasts = next_month.pasts(book.rules, file.crew) catch mistake {
-    fail located(roster_file, mistake)
-  }
-
-  print(roster_report.next_text(book, file, pasts, days))
+  crew = worked.by_crew(take file.crew) catch mistake { fail located(roster_file, mistake) }
+  pasts = next_month.pasts(book.rules, crew) catch mistake { fail located(roster_file, mistake) }
+  print(roster_report.next_text(book, crew, file.needs, file.preferred, pasts, days))
   warn(book, compiler.compile(book.rules, book.duties.size, [[]]))
-  for member in file.crew {
+  for member in crew {
     for warning in roster_report.breach_warnings(book, member) { io.print_error(warning) }
   }
 

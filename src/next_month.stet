@@ -1,28 +1,14 @@
-// Turns the days that a crew has worked into the pasts that their next roster starts from, and
-// finds the rules that they broke.
+// Turns the days that a crew has worked into the pasts that their next roster starts from.
 import ./carry_over { Past, judges_alike, shows_breach }
-import ./counter
-import ./roster { Member, max_days_on_a_side }
-import ./rules { Duty, Rule, breaks }
+import ./roster { max_days_on_a_side }
+import ./rules { Duty, Rule }
 import ./words { Mistake }
+import ./worked { Worked }
 
 const usual_days_kept = 28
 
-// Everyone has one duty for each day, and nobody's roster is shorter than another's.
-spec fn is_finished(crew: [Member]) -> Bool {
-  every member in crew {
-    (every slot in member.slots { slot.size == 1 })
-      and every other in crew { other.slots.size <= member.slots.size }
-  }
-}
-
 spec fn goes_back_enough(rules: [Rule], past: Past) -> Bool {
   every rule in rules { past.settles(rule) }
-}
-
-// The member's past, and then their roster, if it's finished.
-spec fn worked(member: Member) -> [Duty] {
-  member.past.days + member.slots.map(slot => slot.first() else 0)
 }
 
 // The past is at least the last 28 of these days, or all of them. It goes back far enough for each
@@ -44,80 +30,42 @@ spec fn makes_up_no_breach(rules: [Rule], past: Past, is_from_fresh: Bool, days:
   }
 }
 
-// Returns each member's new past. Fails for the first whose roster isn't finished, or else for the
-// first whose new past would be too long to read.
-pub fn pasts(rules: [Rule], crew: [Member]) -> List<Past> {
-  proved require every member in crew { goes_back_enough(rules, member.past) }
-  claim if succeeds { is_finished(crew) and result.size == crew.size }
+// Returns each member's new past. Fails for the first whose new past would be too long to read.
+pub fn pasts(rules: [Rule], crew: [Worked]) -> List<Past> {
+  proved require every member in crew { goes_back_enough(rules, member.whole) }
+  claim if succeeds { result.size == crew.size }
   claim if succeeds {
     every index, member in crew {
-      stands_for(rules, result[index], worked(member)) and result[index].days.size <= 10_000
+      stands_for(rules, result[index], member.whole.days) and result[index].days.size <= 10_000
     }
   }
 
   claim if succeeds {
     every index, member in crew {
-      makes_up_no_breach(rules, result[index], member.past.is_from_fresh, worked(member))
+      makes_up_no_breach(rules, result[index], member.whole.is_from_fresh, member.whole.days)
     }
   }
 
   claim if fails {
-    not is_finished(crew) or any member in crew { worked(member).size > 10_000 }
+    any member in crew { member.whole.days.size > 10_000 }
   }
 
-  day_count = roster.longest(crew)
-  for member in crew { demand_finished(member, day_count) }
   var carried = List<Past>()
-  for member in crew { carried.push(new_past(rules, member)) }
+  for member in crew {
+    past = trimmed(rules, member.whole)
+    if past.days.size > max_days_on_a_side { fail too_many_days(member) }
+    carried.push(past)
+  }
+
   carried
 }
 
-fn demand_finished(member: Member, day_count: Size) {
-  if member.slots.find_where(slot => slot.size != 1) is some(day) {
-    fail Mistake {
-      line: member.line,
-      message: "{member.name} has a choice of duties on day {day + 1}. Write the one that was worked",
-    }
+fn too_many_days(member: Worked) -> Mistake {
+  Mistake {
+    line: member.line,
+    message: "{member.name} would need more than {max_days_on_a_side.with_commas()} days "
+      + "before the |, to show what's owed or under way",
   }
-
-  if member.slots.size < day_count {
-    days = member.slots.size.with_noun("day", "days")
-    fail Mistake {
-      line: member.line,
-      message: "{member.name} has a roster of {days}, shorter than the longest, "
-        + "which has {day_count.with_commas()}",
-    }
-  }
-}
-
-fn new_past(rules: [Rule], member: Member) -> Past {
-  require every slot in member.slots { slot.size == 1 }
-  proved require goes_back_enough(rules, member.past)
-  claim if succeeds {
-    stands_for(rules, result, worked(member)) and result.days.size <= 10_000
-  }
-
-  claim if succeeds {
-    makes_up_no_breach(rules, result, member.past.is_from_fresh, worked(member))
-  }
-
-  claim if fails { worked(member).size > 10_000 }
-
-  whole = Past { ..member.past, days: member.past.days + member.slots.map(slot => slot[0]) }
-  prove every rule in rules { whole.settles(rule) } by {
-    carry_over.later_days_stay_settled(rule, member.past, member.slots.map(slot => slot[0]), whole)
-  }
-
-  past = trimmed(rules, whole)
-  if past.days.size > max_days_on_a_side {
-    fail Mistake {
-      line: member.line,
-      message: "{member.name} would need more than {max_days_on_a_side.with_commas()} days "
-        + "before the |, to show what's owed or under way",
-    }
-  }
-
-  past
 }
 
 // Returns the latest days, with "fresh" before them if it's still true or they can't do without it.
@@ -219,18 +167,4 @@ fn fewest(low: Size, high: Size, is_enough: fn(Size) -> Bool) -> Size {
   }
 
   enough
-}
-
-spec fn broke(member: Member, parts: [Rule], day: Int) -> Bool {
-  any part in parts { breaks(part, worked(member), member.past.days.size + day) }
-}
-
-// Returns the first day of a finished roster that broke any of a written rule's parts.
-pub fn first_breach(parts: [Rule], member: Member) -> Size? {
-  proved require every slot in member.slots { slot.size == 1 }
-  claim if result is some(day) { broke(member, parts, day) }
-  claim every day in 0..(result else member.slots.size) { not broke(member, parts, day) }
-
-  month = member.slots.map(slot => slot[0])
-  parts.filter_map(part => counter.first_breach(part, member.past.days, month)).min()
 }

@@ -1,14 +1,15 @@
 import ./rulebook
 
-fn crew_under(rule: Str, lines: Str) -> (List<Rule>, List<Member>) {
-  book = rulebook.parse("duties day night travel rest\noff means rest\n{rule}")
-  (book.rules, roster.parse(book, lines).crew)
+fn crew_under(rule: Str, lines: Str) -> (List<Rule>, List<Worked>) {
+  book = rulebook.parse("duties day night travel rest\n{rule}")
+  (book.rules, worked.by_crew(roster.parse(book, lines).crew))
 }
 
 // `days` has both sides of the |, and `expected` is the new past as it would be written.
 fn expect_past(rule: Str, days: Str, expected: Str) {
-  (rules, crew) = crew_under(rule, "Ann: {days}\nExpected: {expected} |")
-  expect pasts(rules, crew[..1]) == [crew[1].past]
+  (rules, crew) = crew_under(rule, "Ann: {days}")
+  (_, carried) = crew_under(rule, "Ann: {expected} |")
+  expect pasts(rules, crew) == [carried[0].whole]
 }
 
 const short_runs = "at most 3 day in a row"
@@ -79,18 +80,4 @@ test "going back for one run can cut into another, which is then kept too" {
     "fresh, 9 travel, 2 night | day, 27 rest",
     "fresh, 2 travel, 2 night, day, 27 rest",
   )
-}
-
-fn complaint(lines: Str) -> Text {
-  (rules, crew) = crew_under("", lines)
-  _ = pasts(rules, crew) catch mistake { return "{mistake.line else 0}: {mistake.message}" }
-  "accepted"
-}
-
-test complaint {
-  "Ann: | off, day or day"             => "accepted"
-  "Ann: | 3 day\n\nBo: | day, 2 ?"     => "3: Bo has a choice of duties on day 2. Write the one that was worked"
-  "Ann: | day or rest\nBo: | 2 day"    => "1: Ann has a choice of duties on day 1. Write the one that was worked"
-  "Ann: | day\nBo: | 2 ?"              => "1: Ann has a roster of 1 day, shorter than the longest, which has 2"
-  "prefer rest\nAnn: | day\nBo: day |" => "3: Bo has a roster of 0 days, shorter than the longest, which has 1"
 }

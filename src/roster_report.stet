@@ -4,10 +4,10 @@ import printf
 import ./carry_over { Past }
 import ./filler { Draft }
 import ./manning { DayRange, Need, Shortage }
-import ./next_month
-import ./roster { Member, RosterFile }
+import ./roster { Member }
 import ./rulebook { Rulebook }
 import ./rules { Duties, Duty }
+import ./worked { Worked }
 
 pub fn filled_text(
   book: Rulebook,
@@ -25,24 +25,28 @@ pub fn filled_text(
   file
 }
 
-// `pasts` has a new past for each of the old file's members.
-pub fn next_text(book: Rulebook, old_file: RosterFile, pasts: [Past], blank_days: Size) -> Text {
-  standing_needs = old_file.needs.filter(need => need.on is none)
-  var file = manning_lines(book, standing_needs, old_file.preferred)
-  for index, member in old_file.crew {
+// `pasts` has a new past for each member.
+pub fn next_text(
+  book: Rulebook,
+  crew: [Worked],
+  needs: [Need],
+  preferred: Duties?,
+  pasts: [Past],
+  blank_days: Size,
+) -> Text {
+  var file = manning_lines(book, needs.filter(need => need.on is none), preferred)
+  for index, member in crew {
     file.add("{opening_of(book, member.name, pasts[index])} {stretch(blank_days, "?")}\n")
   }
 
   file
 }
 
-// Returns a warning for each rule that the member broke in a finished roster.
-pub fn breach_warnings(book: Rulebook, member: Member) -> List<Text> {
-  require every slot in member.slots { slot.size == 1 }
-
+// Returns a warning for each rule that the member broke after the |.
+pub fn breach_warnings(book: Rulebook, member: Worked) -> List<Text> {
   name = printf.replace_control_chars(member.name)
   book.written.filter_map(rule => {
-    day = try next_month.first_breach(rule.parts, member)
+    day = try member.first_breach(rule.parts)
     "warning: {name} broke {rule.cite()} on day {day + 1}"
   })
 }
