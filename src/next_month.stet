@@ -1,5 +1,5 @@
 // Turns the days that a crew has worked into the pasts that their next roster starts from.
-import ./carry_over { Past, judges_alike, shows_breach }
+import ./carry_over { Past, judges_alike }
 import ./roster { max_days_on_a_side }
 import ./rules { Duty, Rule }
 import ./words { Mistake }
@@ -11,20 +11,22 @@ spec fn goes_back_enough(rules: [Rule], past: Past) -> Bool {
   every rule in rules { past.settles(rule) }
 }
 
-// The past is at least the last 28 of these days, or all of them. It goes back far enough for each
-// rule, and the days that it leaves out make no difference to any roster.
-spec fn stands_for(rules: [Rule], past: Past, days: [Duty]) -> Bool {
-  min(28, days.size) <= past.days.size <= days.size
-    and past.days == days[days.size - past.days.size..]
-    and every rule in rules { past.settles(rule) and judges_alike(rule, days, past.days) }
+// The past is at least the last 28 days of the whole, or all of them. It goes back far enough for
+// each rule, and the days that it leaves out make no difference to any roster.
+spec fn stands_for(rules: [Rule], past: Past, whole: Past) -> Bool {
+  min(28, whole.days.size) <= past.days.size <= whole.days.size
+    and past.days == whole.days[whole.days.size - past.days.size..]
+    and every rule in rules {
+      past.settles(rule) and judges_alike(rule, whole.days, past.days)
+    }
 }
 
-// Each breach that the past shows is one that all of these days show, on the same date.
-spec fn makes_up_no_breach(rules: [Rule], past: Past, is_from_fresh: Bool, days: [Duty]) -> Bool {
+// Each breach that the past shows is one that the whole shows, on the same date.
+spec fn makes_up_no_breach(rules: [Rule], past: Past, whole: Past) -> Bool {
   every rule in rules {
     every day in 0..past.days.size {
-      if shows_breach(rule, past.is_from_fresh, past.days, day) {
-        shows_breach(rule, is_from_fresh, days, days.size - past.days.size + day)
+      if past.shows_breach(rule, day) {
+        whole.shows_breach(rule, whole.days.size - past.days.size + day)
       }
     }
   }
@@ -36,14 +38,12 @@ pub fn pasts(rules: [Rule], crew: [Worked]) -> List<Past> {
   claim if succeeds { result.size == crew.size }
   claim if succeeds {
     every index, member in crew {
-      stands_for(rules, result[index], member.whole.days) and result[index].days.size <= 10_000
+      stands_for(rules, result[index], member.whole) and result[index].days.size <= 10_000
     }
   }
 
   claim if succeeds {
-    every index, member in crew {
-      makes_up_no_breach(rules, result[index], member.whole.is_from_fresh, member.whole.days)
-    }
+    every index, member in crew { makes_up_no_breach(rules, result[index], member.whole) }
   }
 
   claim if fails {
@@ -71,16 +71,16 @@ fn too_many_days(member: Worked) -> Mistake {
 // Returns the latest days, with "fresh" before them if it's still true or they can't do without it.
 fn trimmed(rules: [Rule], whole: Past) -> Past {
   proved require goes_back_enough(rules, whole)
-  claim stands_for(rules, result, whole.days)
-  claim makes_up_no_breach(rules, result, whole.is_from_fresh, whole.days)
+  claim stands_for(rules, result, whole)
+  claim makes_up_no_breach(rules, result, whole)
 
   days = whole.days.last_items(days_to_keep(rules, whole))
   if days.size == whole.days.size { return whole }
   past = Past { is_from_fresh: needs_fresh(rules, days), days }
   prove every rule in rules {
     every day in 0..past.days.size {
-      if shows_breach(rule, past.is_from_fresh, past.days, day) {
-        shows_breach(rule, whole.is_from_fresh, whole.days, whole.days.size - days.size + day)
+      if past.shows_breach(rule, day) {
+        whole.shows_breach(rule, whole.days.size - days.size + day)
       }
     }
   } by {

@@ -25,7 +25,7 @@ pub fn Past.can_cut_to(self, kept: Size, rule: Rule) -> Bool {
 // A fresh start on this day would show no breach that all of the listed days don't.
 pub spec fn Past.can_start_fresh(self, rule: Rule, start: Int) -> Bool {
   0 <= start <= @days.size and every day in 0..@days.size - start {
-    if breaks(rule, @days[start..], day) { shows_breach(rule, @is_from_fresh, @days, start + day) }
+    if breaks(rule, @days[start..], day) { @shows_breach(rule, start + day) }
   }
 }
 

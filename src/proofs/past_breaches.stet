@@ -7,14 +7,15 @@ spec fn may_be_excused(rule: Rule, days: [Duty], day: Int) -> Bool {
   rule is :at_least(least) and has_run(least.duties, days, day, day)
 }
 
-proof fn only_a_first_run_is_excused(rule: Rule, is_from_fresh: Bool, days: [Duty], day: Int) {
-  claim shows_breach(rule, is_from_fresh, days, day)
-    == (breaks(rule, days, day) and (is_from_fresh or not may_be_excused(rule, days, day)))
+proof fn only_a_first_run_is_excused(past: Past, rule: Rule, day: Int) {
+  claim past.shows_breach(rule, day)
+    == (breaks(rule, past.days, day)
+      and (past.is_from_fresh or not may_be_excused(rule, past.days, day)))
 
-  if not breaks(rule, days, day) { return }
-  if may_be_excused(rule, days, day) {
-    excuse: List<Duty> = List.filled(rule.run().days, days[0])
-    prove not breaks(rule, excuse + days, excuse.size + day)
+  if not breaks(rule, past.days, day) { return }
+  if may_be_excused(rule, past.days, day) {
+    excuse: List<Duty> = List.filled(rule.run().days, past.days[0])
+    prove not breaks(rule, excuse + past.days, excuse.size + day)
   }
 }
 
@@ -33,13 +34,13 @@ proof fn highest_start_lasts_one_run(least: Run, highest: Counter, days: [Duty],
 proof fn two_starts_show_breaches(past: Past, rule: Rule, highest: Counter, day: Int) {
   require 0 <= day < past.days.size
   require if past.is_from_fresh { highest == Counter {} } else { is_highest(rule, highest) }
-  claim shows_breach(rule, past.is_from_fresh, past.days, day)
+  claim past.shows_breach(rule, day)
     == (not counter.allows(rule, counter.replay(rule, Counter {}, past.days, day), past.days[day])
       and not counter.allows(rule, counter.replay(rule, highest, past.days, day), past.days[day]))
 
   counter.matches_rule(rule, past.days, day)
   if past.is_from_fresh { return }
-  only_a_first_run_is_excused(rule, false, past.days, day)
+  only_a_first_run_is_excused(past, rule, day)
   if rule is :at_least(least) {
     highest_start_lasts_one_run(least, highest, past.days, day)
   } else {

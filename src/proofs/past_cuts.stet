@@ -54,10 +54,8 @@ pub proof fn cut_shows_no_more(whole: Past, rule: Rule, start: Int, cut: Past) {
   require 0 <= start <= whole.days.size and cut.days == whole.days[start..]
   require if cut.is_from_fresh and rule is :at_least(_) { whole.can_start_fresh(rule, start) }
   claim every day in 0..cut.days.size {
-    if shows_breach(rule, cut.is_from_fresh, cut.days, day) {
-      shows_breach(rule, whole.is_from_fresh, whole.days, start + day)
-    }
+    if cut.shows_breach(rule, day) { whole.shows_breach(rule, start + day) }
   } by {
-    only_a_first_run_is_excused(rule, cut.is_from_fresh, cut.days, day)
+    only_a_first_run_is_excused(cut, rule, day)
   }
 }
