@@ -104,11 +104,11 @@ fn days_to_keep(rules: [Rule], whole: Past) -> Size {
 
   claim result == whole.days.size
     or not needs_fresh(rules, whole.days.last_items(result))
-    or cuts_no_run_short(rules, whole, result)
+    or whole.is_safe_start_for_all(rules, whole.days.size - result)
 
   usual = min(usual_days_kept, whole.days.size)
   lossless = fewest(usual, whole.days.size, kept => loses_nothing(rules, whole, kept))
-  with_fresh = days_to_keep_with_fresh(rules, whole, lossless)
+  with_fresh = fewest_with_safe_start(rules, whole, lossless)
 
   // Only "fresh" can make up a breach, so fewer days will do if they don't need it.
   enough = fewest(lossless, with_fresh, kept => not needs_fresh(rules, whole.days.last_items(kept)))
@@ -129,25 +129,19 @@ fn loses_nothing(rules: [Rule], whole: Past, kept: Size) -> Bool {
   rules.all(rule => whole.can_cut_to(kept, rule))
 }
 
-spec fn cuts_no_run_short(rules: [Rule], whole: Past, kept: Int) -> Bool {
-  every rule in rules {
-    if rule is :at_least(_) { whole.can_start_fresh(rule, whole.days.size - kept) }
-  }
-}
-
-// Returns the fewest days, from `low` up, that make up no breach with "fresh" before them, or else
-// all of them. Each number is tried in turn, since going back further can cut into another run.
-fn days_to_keep_with_fresh(rules: [Rule], whole: Past, low: Size) -> Size {
+// Returns the fewest days, from `low` up, that begin with a safe start, or else all of them. Each
+// number is tried in turn, since going back further can cut into another run.
+fn fewest_with_safe_start(rules: [Rule], whole: Past, low: Size) -> Size {
   require min(1, whole.days.size) <= low <= whole.days.size
   claim low <= result <= whole.days.size
-  claim result == whole.days.size or cuts_no_run_short(rules, whole, result)
+  claim result == whole.days.size or whole.is_safe_start_for_all(rules, whole.days.size - result)
 
-  false_starts = rules.filter_map(rule => {
-    if rule is :at_least(least) { whole.false_starts(least) } else { none }
+  safe_starts = rules.filter_map(rule => {
+    if rule is :at_least(least) { whole.safe_starts(least) } else { none }
   })
 
   for kept in low..whole.days.size {
-    if not false_starts.any(is_false => is_false[whole.days.size - kept]) { return kept }
+    if safe_starts.all(is_safe => is_safe[whole.days.size - kept]) { return kept }
   }
 
   whole.days.size

@@ -22,33 +22,44 @@ pub fn Past.can_cut_to(self, kept: Size, rule: Rule) -> Bool {
   true
 }
 
-// A fresh start on this day would show no breach that all of the listed days don't.
-pub spec fn Past.can_start_fresh(self, rule: Rule, start: Int) -> Bool {
+// A day is a safe start if "fresh" just before it would make no run look too short, unless all of
+// the listed days show that it was. No other kind of rule can be broken by leaving days out.
+pub spec fn Past.is_safe_start(self, least: Run, start: Int) -> Bool {
   0 <= start <= @days.size and every day in 0..@days.size - start {
-    if breaks(rule, @days[start..], day) { @shows_breach(rule, start + day) }
+    if breaks(:at_least(least), @days[start..], day) {
+      @shows_breach(:at_least(least), start + day)
+    }
   }
 }
 
-// Returns whether a fresh start on each day would make a run look too short, where all of the
-// listed days don't show that it was. No other kind of rule can be broken by leaving days out.
-pub fn Past.false_starts(self, least: Run) -> List<Bool> {
+pub spec fn Past.is_safe_start_for_all(self, rules: [Rule], start: Int) -> Bool {
+  every rule in rules {
+    if rule is :at_least(least) { @is_safe_start(least, start) }
+  }
+}
+
+// Returns whether each of the listed days is a safe start.
+pub fn Past.safe_starts(self, least: Run) -> List<Bool> {
   claim result.size == @days.size
-  claim every start, is_false in result { is_false or @can_start_fresh(:at_least(least), start) }
+  claim every start, is_safe in result {
+    if is_safe { @is_safe_start(least, start) }
+  }
 
   shown = @breaches(:at_least(least))
-  var is_false = List.filled(@days.size, false), run_end = @days.size
+  var is_safe = List.filled(@days.size, true), run_end = @days.size
   for day, duty in reverse @days {
     // `run_end` is the first day from here on that isn't part of the run.
     invariant day <= run_end <= @days.size
       and has_run(least.duties, @days, run_end, run_end - day)
       and (run_end == @days.size or not least.duties.has(@days[run_end]))
     invariant every start in day..@days.size {
-      is_false[start] or @can_start_fresh(:at_least(least), start)
+      if is_safe[start] { @is_safe_start(least, start) }
     }
 
     if not least.duties.has(duty) { run_end = day }
-    is_false[day] = day < run_end < @days.size and run_end - day < least.days and not shown[run_end]
+    looks_too_short = day < run_end < @days.size and run_end - day < least.days
+    is_safe[day] = not looks_too_short or shown[run_end]
   }
 
-  is_false
+  is_safe
 }

@@ -52,7 +52,7 @@ pub proof fn more_days_lose_nothing(whole: Past, rule: Rule, fewer: Size, more: 
 // A cut can only make up a breach with "fresh" before it, and then only of an "at least" rule.
 pub proof fn cut_shows_no_more(whole: Past, rule: Rule, start: Int, cut: Past) {
   require 0 <= start <= whole.days.size and cut.days == whole.days[start..]
-  require if cut.is_from_fresh and rule is :at_least(_) { whole.can_start_fresh(rule, start) }
+  require if cut.is_from_fresh and rule is :at_least(least) { whole.is_safe_start(least, start) }
   claim every day in 0..cut.days.size {
     if cut.shows_breach(rule, day) { whole.shows_breach(rule, start + day) }
   } by {
