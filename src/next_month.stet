@@ -106,27 +106,28 @@ fn days_to_keep(rules: [Rule], whole: Past) -> Size {
     or not needs_fresh(rules, whole.days.last_items(result))
     or whole.is_safe_start_for_all(rules, whole.days.size - result)
 
-  usual = min(usual_days_kept, whole.days.size)
-  lossless = fewest(usual, whole.days.size, kept => loses_nothing(rules, whole, kept))
-  with_fresh = fewest_with_safe_start(rules, whole, lossless)
-
-  // Only "fresh" can make up a breach, so fewer days will do if they don't need it.
-  enough = fewest(lossless, with_fresh, kept => not needs_fresh(rules, whole.days.last_items(kept)))
-  prove every rule in rules {
-    judges_alike(rule, whole.days, whole.days.last_items(enough))
-  } by {
-    if enough < whole.days.size {
-      carry_over.more_days_lose_nothing(whole, rule, lossless, enough)
-    }
+  // Keeping more days never loses anything, so the second search can't undo the first.
+  low = fewest_that_lose_nothing(rules, whole)
+  kept = fewest_that_make_up_no_breach(rules, whole, low)
+  prove every rule in rules { judges_alike(rule, whole.days, whole.days.last_items(kept)) } by {
+    if kept < whole.days.size { carry_over.more_days_lose_nothing(whole, rule, low, kept) }
   }
 
-  enough
+  kept
 }
 
-// Returns false if "fresh" before so few days would forget a debt, or shorten a run that a rule is
-// still counting.
-fn loses_nothing(rules: [Rule], whole: Past, kept: Size) -> Bool {
-  rules.all(rule => whole.can_cut_to(kept, rule))
+// Returns the fewest days, from the usual number up, that forget no debt, and shorten no run that a
+// rule is still counting.
+fn fewest_that_lose_nothing(rules: [Rule], whole: Past) -> Size {
+  usual = min(usual_days_kept, whole.days.size)
+  fewest(usual, whole.days.size, kept => rules.all(rule => whole.can_cut_to(kept, rule)))
+}
+
+// Only "fresh" can make up a breach, so days will do if they have a safe start, or need no "fresh".
+// Returns whichever comes first from `low` up, by looking for the second only as far as the first.
+fn fewest_that_make_up_no_breach(rules: [Rule], whole: Past, low: Size) -> Size {
+  with_safe_start = fewest_with_safe_start(rules, whole, low)
+  fewest(low, with_safe_start, kept => not needs_fresh(rules, whole.days.last_items(kept)))
 }
 
 // Returns the fewest days, from `low` up, that begin with a safe start, or else all of them. Each
