@@ -1,4 +1,5 @@
 // How many people the coordinator needs on each day, and how many she has.
+import ./day_range { DayRange }
 import ./rules { Duties, Duty }
 
 part proofs/manning
@@ -6,9 +7,6 @@ part proofs/manning
 pub const max_people = 10_000
 
 pub type People = Int where 1 <= it <= max_people
-
-// The days from `first` up to `end`, which is left out. They're counted from 0.
-pub data DayRange { first: Size, end: Size }
 
 // At least this many people are needed on these duties, on each day that the need covers.
 pub data Need { people: People, duties: Duties, on: DayRange? }

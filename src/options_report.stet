@@ -2,6 +2,7 @@
 import printf
 import unicode
 import ./completion { Outcome }
+import ./day_range { DayRange }
 import ./dead_ends { DeadEnds }
 import ./planner
 import ./roster { Member }
@@ -19,91 +20,68 @@ pub fn text(book: Rulebook, member: Member, outcome: Outcome, dead_ends: DeadEnd
   report
 }
 
-fn day_count(days: Int) -> Text { days.with_noun("day", "days") }
+fn days_text(days: Int) -> Text { days.with_noun("day", "days") }
 
 fn carry_over_lines(book: Rulebook, member: Member) -> List<Text> {
   var breaches = List<Text>(), debts = List<Text>()
   for rule in book.written {
     source = rule.cite()
     if rule.parts.filter_map(part => member.past.last_breach(part)).min() is some(days_ago) {
-      breaches.push("Broken {day_count(days_ago)} before the start: {source}")
+      breaches.push("Broken {days_text(days_ago)} before the start: {source}")
     }
 
     debt = member.past.largest_debt(rule.parts)
     if debt.now > 0 {
-      debts.push("Owed at the start: {day_count(debt.now)} for {source}")
+      debts.push("Owed at the start: {days_text(debt.now)} for {source}")
     }
 
     if debt.when_run_ends > 0 {
-      debts.push("Owed when this run ends: {day_count(debt.when_run_ends)} for {source}")
+      debts.push("Owed when this run ends: {days_text(debt.when_run_ends)} for {source}")
     }
   }
 
   breaches + debts
 }
 
-// Some days in a row, counted from 0, that share a line of the report.
-data Span { first: Size, last: Size, written: Duties, offered: Duties }
-
-fn Span.day_numbers(self) -> Text {
-  if @first == @last { "{@last + 1}" } else { "{@first + 1}-{@last + 1}" }
-}
-
-// The spans have each of the first `days` days once, and in order.
-spec fn covers(spans: [Span], days: Int) -> Bool {
-  (if spans.is_empty() {
-    days == 0
-  } else {
-    spans[0].first == 0 and spans[spans.size - 1].last == days - 1
-  })
-    and (every span in spans { span.first <= span.last < days })
-    and every index in 1..spans.size { spans[index].first == spans[index - 1].last + 1 }
-}
-
-// Joins the days in a row that read the same.
-fn spans_of(slots: [Duties], offers: [Duties]) -> List<Span> {
+// Returns the days that share each line of the offers.
+fn offer_ranges(slots: [Duties], offers: [Duties]) -> List<DayRange> {
   require offers.size == slots.size
-  claim covers(result, slots.size)
+  claim day_range.covers(result, slots.size)
 
   // No day is shown with what was written for another, or with another's offers.
-  claim every span in result {
-    every day in span.first..span.last + 1 {
-      slots[day] == span.written and offers[day] == span.offered
+  claim every days in result {
+    every day in days.first..days.end {
+      slots[day] == slots[days.first] and offers[day] == offers[days.first]
     }
   }
 
-  var spans = List<Span>()
-  for day, slot in slots {
-    if spans.last() is some(span) and span.written == slot and span.offered == offers[day] {
-      spans[spans.size - 1].last = day
-    } else {
-      spans.push(Span { first: day, last: day, written: slot, offered: offers[day] })
-    }
-  }
-
-  spans
+  day_range.join_alike(slots.size, (a, b) => slots[a] == slots[b] and offers[a] == offers[b])
 }
 
 fn offer_lines(book: Rulebook, slots: [Duties], offers: [Duties]) -> List<Text> {
   if slots.is_empty() { return ["No days to plan."] }
   var rows: List<List<Text>> = [["days", "written", "may take"]]
-  for span in spans_of(slots, offers) {
-    rows.push([span.day_numbers(), book.as_written(span.written), book.names_of(span.offered)])
+  for days in offer_ranges(slots, offers) {
+    written = book.as_written(slots[days.first])
+    rows.push([days.day_numbers(), written, book.names_of(offers[days.first])])
   }
 
   unicode.format_table(rows, []).lines().map(line => "{line}")
 }
 
 fn dead_end_lines(book: Rulebook, dead_ends: DeadEnds) -> List<Text> {
-  :by_day(named) =
-    dead_ends else return ["Every way to fill this roster leads to a dead end after it."]
+  match dead_ends {
+    :every_way => ["Every way to fill this roster leads to a dead end after it."]
+    :by_day(named) => day_range
+      .join_alike(named.size, (a, b) => named[a] == named[b])
+      .filter(days => not named[days.first].is_empty())
+      .map(days => dead_end_line(book, days, named[days.first]))
+  }
+}
 
-  // These days are joined by the duties alone, whatever was written for them.
-  spans_of(named, named).filter(span => not span.offered.is_empty()).map(span => {
-    noun = if span.first == span.last { "Day" } else { "Days" }
-    duties = book.names_of(span.offered)
-    "{noun} {span.day_numbers()}: {duties} leads to a dead end after the roster"
-  })
+fn dead_end_line(book: Rulebook, days: DayRange, duties: Duties) -> Text {
+  noun = if days.is_one_day() { "Day" } else { "Days" }
+  "{noun} {days.day_numbers()}: {book.names_of(duties)} leads to a dead end after the roster"
 }
 
 fn stuck_lines(book: Rulebook, member: Member, day: Size) -> List<Text> {

@@ -5,7 +5,8 @@
 //     Anil: 7 rest, travel, 3 night | 4 ?, travel, 2 rest
 import unicode
 import ./carry_over { Past }
-import ./manning { DayRange, Need, People, max_people }
+import ./day_range { DayRange }
+import ./manning { Need, People, max_people }
 import ./rulebook { Rulebook }
 import ./rules { Days, Duties }
 import ./words { Line, Mistake, Words }

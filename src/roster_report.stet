@@ -3,7 +3,7 @@
 import printf
 import ./carry_over { Past }
 import ./filler { Draft }
-import ./manning { DayRange, Need, Shortage }
+import ./manning { Need, Shortage }
 import ./roster { Member }
 import ./rulebook { Rulebook }
 import ./rules { Duties, Duty }
@@ -57,17 +57,13 @@ fn manning_lines(book: Rulebook, needs: [Need], preferred: Duties?) -> Text {
   lines
 }
 
-fn day_numbers(days: DayRange) -> Text {
-  if days.first + 1 == days.end { "{days.end}" } else { "{days.first + 1}-{days.end}" }
-}
-
 fn need_line(book: Rulebook, need: Need) -> Text {
-  on = if need.on is some(days) { " on {day_numbers(days)}" } else { "" }
+  on = if need.on is some(days) { " on {days.day_numbers()}" } else { "" }
   "need {need.people} {book.names_of(need.duties)}{on}"
 }
 
 fn shortage_line(book: Rulebook, need: Need, shortage: Shortage) -> Text {
-  days = day_numbers(shortage.days)
+  days = shortage.days.day_numbers()
   "# Short on {days}: {shortage.heads} of {need.people} {book.names_of(need.duties)}"
 }
 
