@@ -1,10 +1,10 @@
 // Writes what one crew member owes and may take, for people to read.
 import printf
 import unicode
+import ./blame
 import ./completion { Outcome }
 import ./day_range { DayRange }
 import ./dead_ends { DeadEnds }
-import ./planner
 import ./roster { Member }
 import ./rulebook { Rulebook }
 import ./rules { Duties }
@@ -93,7 +93,7 @@ fn stuck_lines(book: Rulebook, member: Member, day: Size) -> List<Text> {
   }
 
   var lines: List<Text> = ["This roster can't be completed: day {day + 1} {problem}, because of"]
-  for rule in planner.rules_to_blame(book.written, book.duties.size, member, day) {
+  for rule in blame.rules_to_blame(book.written, book.duties.size, member, day) {
     lines.push("  {rule.cite()}")
   }
 

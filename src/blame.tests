@@ -1,14 +1,14 @@
 import random
 import ./carry_over { Past }
 import ./model
-import ./rules { Duties }
+import ./rules { Duties, Duty }
 import ./words { Line }
 
 // Returns the numbers of the lines that are blamed. The rules begin on line 2.
 fn blamed_lines(rule_lines: [Str], days: Str) -> List<Int> {
   book = rulebook.parse("duties day night travel rest\n" + rule_lines.join("\n"))
   crew = roster.parse(book, "Ann: {days}").crew
-  :stuck(day) = plan(book.rules, book.duties.size, crew).outcomes[0] else return []
+  :stuck(day) = planner.plan(book.rules, book.duties.size, crew).outcomes[0] else return []
   rules_to_blame(book.written, book.duties.size, crew[0], day).map(rule => rule.line.number)
 }
 
@@ -48,7 +48,7 @@ test "the blamed rules are enough to stop the day that fails, and each is needed
   }
 
   parts = written.flat_map(rule => rule.parts)
-  :stuck(day) = plan(parts, model.duty_count, [member]).outcomes[0] else return
+  :stuck(day) = planner.plan(parts, model.duty_count, [member]).outcomes[0] else return
   blamed = rules_to_blame(written, model.duty_count, member, day)
   slots = member.slots[..day + 1]
   expect blamed == written.filter(rule => blamed.has(rule))
