@@ -97,7 +97,7 @@ fn settle(
   needs: [Need],
   preferred: Duties,
 ) -> Manning {
-  proved require plan.lookup.starts.size == crew.size + 1 and plan.dead_ends.size == crew.size
+  proved require plan.compiled.member_starts.size == crew.size and plan.dead_ends.size == crew.size
   proved require every index, member in crew {
     is_usable(plan.table_for(index), plan.start_of(index), member.slots, duty_count)
   }

@@ -2,9 +2,8 @@
 import cli
 import io
 import system
-import ./compiler
+import ./crew_table { CrewTable }
 import ./filler
-import ./lookup { Table }
 import ./next_month
 import ./options_report
 import ./planner
@@ -51,15 +50,15 @@ fn print(text: Str) {
   io.with_stdout(add => add(text)) catch e { fail Failure.output_lost("{e.text()}") }
 }
 
-fn warn(book: Rulebook, lookup: Table) {
-  if table_report.warning(book, lookup) is some(warning) { io.print_error(warning) }
+fn warn(book: Rulebook, compiled: CrewTable) {
+  if table_report.warning(book, compiled) is some(warning) { io.print_error(warning) }
 }
 
 fn print_table(rules_file: cli.File) -> u8 {
   book = read_rules(rules_file)
-  lookup = compiler.compile(book.rules, book.duties.size, [[]])
-  print(table_report.text(book, lookup))
-  warn(book, lookup)
+  compiled = CrewTable(book.rules, book.duties.size, crew: [])
+  print(table_report.text(book, compiled))
+  warn(book, compiled)
   0
 }
 
@@ -73,7 +72,7 @@ fn print_options(rules_file: cli.File, roster_file: cli.File) -> u8 {
   })
 
   print(reports.join("\n"))
-  warn(book, plan.lookup)
+  warn(book, plan.compiled)
   if plan.is_anyone_stuck() { 1 } else { 0 }
 }
 
@@ -88,7 +87,7 @@ fn print_filled(rules_file: cli.File, roster_file: cli.File) -> u8 {
 
   draft = filler.fill(book.rules, book.duties.size, file.crew, file.needs, preferred)
   print(roster_report.filled_text(book, file.crew, file.needs, preferred, draft))
-  warn(book, draft.plan.lookup)
+  warn(book, draft.plan.compiled)
   if draft.plan.is_anyone_stuck() or draft.is_short() { 1 } else { 0 }
 }
 
@@ -98,7 +97,7 @@ fn print_next(rules_file: cli.File, roster_file: cli.File, days: BlankDays) -> u
   crew = worked.by_crew(take file.crew) catch mistake { fail located(roster_file, mistake) }
   pasts = next_month.pasts(book.rules, crew) catch mistake { fail located(roster_file, mistake) }
   print(roster_report.next_text(book, crew, file.needs, file.preferred, pasts, days))
-  warn(book, compiler.compile(book.rules, book.duties.size, [[]]))
+  warn(book, CrewTable(book.rules, book.duties.size, crew: []))
   for member in crew {
     for warning in roster_report.breach_warnings(book, member) { io.print_error(warning) }
   }

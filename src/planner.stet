@@ -1,6 +1,6 @@
 // Plans a whole crew from one table.
-import ./compiler
 import ./completion { Outcome }
+import ./crew_table { CrewTable, is_start_after }
 import ./dead_ends { DeadEnds }
 import ./lookup { AnyRoster, Horizon, State, Table, walk_joined }
 import ./roster { Member }
@@ -9,8 +9,8 @@ import ./rules { Duty, Rule, permits }
 part proofs/planner
 
 pub data Plan {
-  lookup: Table,              // Its first start is the fresh one, and the members' starts follow.
-  pruning: Table?,            // The same without its steps into a dead end, if it has any.
+  compiled: CrewTable,
+  pruning: Table?,            // That table without its steps into a dead end, if it has any.
   outcomes: List<Outcome>,    // One for each member.
   dead_ends: List<DeadEnds>,  // One for each member.
 }
@@ -19,10 +19,10 @@ pub fn Plan.is_anyone_stuck(self) -> Bool { @outcomes.any(outcome => outcome is 
 
 // Returns the table to fill a member's roster from, which has no dead ends if they can avoid them.
 pub fn Plan.table_for(self, member: Size) -> read Table {
-  if @pruning is some(safe) and @dead_ends[member] is :by_day(_) { safe } else { @lookup }
+  if @pruning is some(safe) and @dead_ends[member] is :by_day(_) { safe } else { @compiled.lookup }
 }
 
-pub fn Plan.start_of(self, member: Size) -> State { @lookup.starts[member + 1] }
+pub fn Plan.start_of(self, member: Size) -> State { @compiled.member_starts[member] }
 
 // The roster keeps to what was written for the member, and to the rules after the member's past.
 pub spec fn completes(rules: [Rule], duty_count: Int, member: Member, roster: [Duty]) -> Bool {
@@ -143,13 +143,12 @@ pub fn plan(rules: [Rule], duty_count: Size, crew: [Member]) -> Plan {
     tells_dead_ends(rules, duty_count, member, result.outcomes[index], result.dead_ends[index])
   }
 
-  claim result.lookup.starts.size == crew.size + 1 and every index, member in crew {
+  claim result.compiled.member_starts.size == crew.size and every index, member in crew {
     is_table_for(rules, duty_count, member, result.table_for(index), result.start_of(index))
   }
 
-  var pasts: List<List<Duty>> = [[]]
-  pasts.append(crew.map(member => member.past.days))
-  lookup = compiler.compile(rules, duty_count, pasts)
+  compiled = CrewTable(rules, duty_count, crew)
+  lookup = compiled.lookup
   pruning = dead_ends.pruned(lookup)
   var outcomes = List<Outcome>(), told = List<DeadEnds>()
   for index, member in crew {
@@ -159,7 +158,7 @@ pub fn plan(rules: [Rule], duty_count: Size, crew: [Member]) -> Plan {
       tells_dead_ends(rules, duty_count, crew[done], outcomes[done], told[done])
     }
 
-    start = lookup.starts[index + 1]
+    start = compiled.member_starts[index]
     prove every roster: List<Duty> {
       completion.solves(lookup, start, member.slots, roster)
         == completes(rules, duty_count, member, roster)
@@ -176,7 +175,7 @@ pub fn plan(rules: [Rule], duty_count: Size, crew: [Member]) -> Plan {
     told.push(dead_ends.find(lookup, pruning, start, member.slots, outcomes[index]))
   }
 
-  planned = Plan { lookup, pruning, outcomes, dead_ends: told }
+  planned = Plan { compiled, pruning, outcomes, dead_ends: told }
   prove every index, member in crew {
     is_table_for(rules, duty_count, member, planned.table_for(index), planned.start_of(index))
   } by {

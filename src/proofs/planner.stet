@@ -11,11 +11,7 @@ proof fn escapes_are_exact(
   start: State,
   roster: [Duty],
 ) {
-  require every any_roster: AnyRoster {
-    lookup.accepts(start, any_roster.days)
-      == permits(rules, duty_count, member.past.days, any_roster.days)
-  }
-
+  require is_start_after(rules, duty_count, member.past.days, lookup, start)
   claim dead_ends.escapes(lookup, start, member.slots, roster)
     == has_no_dead_end(rules, duty_count, member, roster)
 
@@ -37,18 +33,22 @@ proof fn right_table_is_chosen(
   planned: Plan,
   index: Size,
 ) {
-  require index + 1 < planned.lookup.starts.size and index < planned.dead_ends.size
-  require planned.lookup.is_closed() and dead_ends.is_pruning(planned.lookup, planned.pruning)
-  require every roster: AnyRoster {
-    planned.lookup.accepts(planned.start_of(index), roster.days)
-      == permits(rules, duty_count, member.past.days, roster.days)
-  }
+  require index < planned.compiled.member_starts.size and index < planned.dead_ends.size
+  require planned.compiled.lookup.is_closed()
+    and dead_ends.is_pruning(planned.compiled.lookup, planned.pruning)
+  require is_start_after(
+    rules,
+    duty_count,
+    member.past.days,
+    planned.compiled.lookup,
+    planned.start_of(index),
+  )
 
   require (planned.dead_ends[index] is :by_day(_))
     == any roster: List<Duty> { has_no_dead_end(rules, duty_count, member, roster) }
   claim is_table_for(rules, duty_count, member, planned.table_for(index), planned.start_of(index))
 
-  lookup = planned.lookup
+  lookup = planned.compiled.lookup
   start = planned.start_of(index)
 
   prove every roster: List<Duty> {
