@@ -24,17 +24,30 @@ pub fn lines(text: Str) -> List<Line> {
   found
 }
 
+// What a word is, where a number could go. A number may have a sign.
+type Numeral =
+  | whole(Int)
+  | too_high  // A whole number that's above any Int.
+  | too_low   // One that's below any.
+  | mistyped  // It only begins as a number does, like "3x" or "1.5".
+  | other_word
+
+fn numeral(word: Str) -> Numeral {
+  if word.get(0) is not some('0'..='9' | '-' | '+') { return :other_word }
+  number = word.parse_int() catch problem {
+    if problem is :malformed { return :mistyped }
+    return if word.starts_with("-") { :too_low } else { :too_high }
+  }
+
+  :whole(number)
+}
+
 pub fn has_number_before_comma(text: Str) -> Bool {
   (before_last, some(_)) = text.cut_last(',') else return false
   before_last.split(',').any(item => {
-    is_whole_number(unicode.split_suffix_where(unicode.trim(item), c => not c.is_space()).1)
+    (_, last_word) = unicode.split_suffix_where(unicode.trim(item), c => not c.is_space())
+    numeral(last_word) is :whole(_) | :too_high | :too_low
   })
-}
-
-// It may have a sign, and be of any size.
-fn is_whole_number(word: Str) -> Bool {
-  _ = word.parse_int() catch problem { return problem is not :malformed }
-  true
 }
 
 pub type Words { line: Int, words: List<Text>, at: Size = 0 }
@@ -73,10 +86,10 @@ pub fn Words.demand_end(self) {
 
 // Returns none if the number is too large for Days, since rules and rosters word that differently.
 pub fn Words.days(edit self) -> Days? {
-  word = @peek() else ""
-  number = word.parse_int() catch problem {
-    if problem is not :malformed and not word.starts_with("-") { return none }
-    fail @expected("a number of days")
+  number = match numeral(@peek() else "") {
+    :whole(value) => value
+    :too_high => return none
+    :too_low | :mistyped | :other_word => fail @expected("a number of days")
   }
 
   if number < 1 { fail @expected("at least 1 day") }
@@ -86,6 +99,5 @@ pub fn Words.days(edit self) -> Days? {
 
 // Reads a number of days that may be left out, and then means 1.
 pub fn Words.days_or_one(edit self) -> Days? {
-  is_number = @peek()?.get(0) is some('0'..='9' | '-' | '+')
-  if is_number { @days() } else { 1 }
+  if numeral(@peek() else "") is :other_word { 1 } else { @days() }
 }
