@@ -9,7 +9,7 @@ pub const max_people = 10_000
 pub type People = Int where 1 <= it <= max_people
 
 // At least this many people are needed on these duties, on each day that the need covers.
-pub data Need { people: People, duties: Duties, on: DayRange? }
+pub data Need { line: Int, people: People, duties: Duties, on: DayRange? }
 
 // Some days in a row on which a need has the same head count, and it's too low.
 pub data Shortage { days: DayRange, heads: Int }

@@ -6,8 +6,8 @@ const rest: Duty = 2
 // fourth.
 fn manned_by(rosters: [List<Duty>]) -> Manning {
   needs = [
-    Need { people: 2, duties: [day, night], on: none },
-    Need { people: 1, duties: [night], on: DayRange { first: 1, end: 4 } },
+    Need { line: 1, people: 2, duties: [day, night], on: none },
+    Need { line: 2, people: 1, duties: [night], on: DayRange { first: 1, end: 4 } },
   ]
 
   var manning = Manning(needs, 6, rosters.size)

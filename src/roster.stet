@@ -7,6 +7,7 @@ import unicode
 import ./carry_over { Past }
 import ./day_range { DayRange }
 import ./manning { Need, People, max_people }
+import ./person_names { Names }
 import ./rulebook { Rulebook }
 import ./rules { Days, Duties }
 import ./words { Line, Mistake, Words }
@@ -55,48 +56,45 @@ pub fn parse(book: Rulebook, text: Str) -> RosterFile {
     }
   }
 
-  var crew = List<Member>(), names = Set<Text>()
-  var needs = List<Need>(), need_lines = List<Int>(), preferred: Duties? = none
+  var file = RosterFile { crew: [], needs: [], preferred: none }, names = Names()
   for line in words.lines(text) {
     if line.text.has(':') {
-      member = read_member(book, line)
-
-      // A second line would start from its own past, and could drop what the first one leaves owed.
-      if not names.add(name_key(member.name)) {
-        fail Mistake { line: line.number, message: "{member.name} already has a line" }
-      }
-
-      crew.push(member)
-      continue
-    }
-
-    var words_left = Words(line.number, line.text)
-    if words_left.accept("need") {
-      needs.push(read_need(book, edit words_left))
-      need_lines.push(line.number)
-    } else if words_left.accept("prefer") {
-      if preferred is not none { fail words_left.mistake(`there's already a "prefer" line`) }
-      preferred = book.read_duties(edit words_left)
+      file.crew.push(read_new_member(book, line, edit names))
     } else {
-      fail wrong_shape(line)
-    }
-
-    words_left.demand_end()
-  }
-
-  day_count = longest(crew)
-  for index, need in needs {
-    if need.on is some(days) and days.end > day_count {
-      day = max(days.first, day_count) + 1
-      fail Mistake { line: need_lines[index], message: "day {day} is in nobody's roster" }
+      file.read_manning_line(book, line)
     }
   }
 
-  if crew.is_empty() {
+  demand_rostered_days(file.needs, longest(file.crew))
+  if file.crew.is_empty() {
     fail Mistake { line: none, message: "there's nobody on the roster" }
   }
 
-  RosterFile { crew, needs, preferred }
+  file
+}
+
+// Reads a "need" or a "prefer" line.
+fn RosterFile.read_manning_line(edit self, book: Rulebook, line: Line) {
+  var words_left = Words(line.number, line.text)
+  if words_left.accept("need") {
+    @needs.push(read_need(book, edit words_left))
+  } else if words_left.accept("prefer") {
+    if @preferred is not none { fail words_left.mistake(`there's already a "prefer" line`) }
+    @preferred = book.read_duties(edit words_left)
+  } else {
+    fail wrong_shape(line)
+  }
+
+  words_left.demand_end()
+}
+
+fn demand_rostered_days(needs: [Need], day_count: Size) {
+  for need in needs {
+    if need.on is some(days) and days.end > day_count {
+      day = max(days.first, day_count) + 1
+      fail Mistake { line: need.line, message: "day {day} is in nobody's roster" }
+    }
+  }
 }
 
 // need 1 day or night on 8-14
@@ -106,7 +104,8 @@ fn read_need(book: Rulebook, edit line: Words) -> Need {
   people = People.of(number) else fail unclear
   line.skip()
   duties = book.read_duties(edit line)
-  Need { people, duties, on: if line.accept("on") { read_range(edit line) } else { none } }
+  on = if line.accept("on") { read_range(edit line) } else { none }
+  Need { line: line.number, people, duties, on }
 }
 
 fn read_range(edit line: Words) -> DayRange {
@@ -125,24 +124,24 @@ fn day_number(digits: Str) -> Int? {
   if 1 <= day <= max_days_on_a_side { day } else { none }
 }
 
-// Two names are the same if they have the same spelling, whatever their case.
-fn name_key(name: Str) -> Text {
-  unicode.name_key(unicode.split_where(name, is_ignored_in_name).join("").replace("’", "'"))
-}
-
-// What's unsafe to print is printed as U+FFFD, so ignoring both keeps a printed name the same.
-fn is_ignored_in_name(c: Char) -> Bool {
-  c is ',' | '\u{fffd}' or c.is_space() or c.is_unsafe_to_print() or unicode.is_default_ignorable(c)
-}
-
 fn wrong_shape(line: Line) -> Mistake {
   Mistake { line: line.number, message: `expected "NAME: DAYS BEFORE | DAYS TO PLAN"` }
+}
+
+// A second line would start from its own past, and could drop what the first one leaves owed.
+fn read_new_member(book: Rulebook, line: Line, edit names: Names) -> Member {
+  member = read_member(book, line)
+  if not names.add(member.name) {
+    fail Mistake { line: line.number, message: "{member.name} already has a line" }
+  }
+
+  member
 }
 
 fn read_member(book: Rulebook, line: Line) -> Member {
   (name, some(days)) = line.text.cut(':') else fail wrong_shape(line)
   (before, some(planned)) = days.cut('|') else fail wrong_shape(line)
-  if name_key(name).is_empty() { fail wrong_shape(line) }
+  if person_names.is_blank(name) { fail wrong_shape(line) }
 
   // A comma counts as a space, so "day 14, travel" would be read as 14 days of travel.
   if words.has_number_before_comma(before) or words.has_number_before_comma(planned) {

@@ -103,7 +103,7 @@ test "whatever character a name has, it's still that name once it's printed" {
     printed = printf.replace_control_chars(name)
     if printed != name {
       expect complaint("{printed}: fresh |\nAb: fresh |") == "2: Ab already has a line"
-      expect name_key(printed) == name_key(name)
+      expect person_names.key(printed) == person_names.key(name)
     }
   }
 }
@@ -151,9 +151,9 @@ test "reads need and prefer lines wherever they are" {
 
   expect file.crew.map(member => member.name) == ["Ann", "Bo"] and file.preferred == [0, 2]
   expect file.needs == [
-    Need { people: 2, duties: [0, 1], on: DayRange { first: 1, end: 5 } },
-    Need { people: 10_000, duties: [0, 1, 2], on: none },
-    Need { people: 1, duties: [1], on: DayRange { first: 4, end: 5 } },
+    Need { line: 1, people: 2, duties: [0, 1], on: DayRange { first: 1, end: 5 } },
+    Need { line: 4, people: 10_000, duties: [0, 1, 2], on: none },
+    Need { line: 6, people: 1, duties: [1], on: DayRange { first: 4, end: 5 } },
   ]
 }
 
@@ -165,8 +165,8 @@ test "need, prefer and on can still be names" {
 
   expect file.crew.map(member => member.name) == ["need 1 on", "prefer"] and file.preferred == [1]
   expect file.needs == [
-    Need { people: 1, duties: [2], on: none },
-    Need { people: 1, duties: [0, 2], on: DayRange { first: 1, end: 2 } },
+    Need { line: 2, people: 1, duties: [2], on: none },
+    Need { line: 3, people: 1, duties: [0, 2], on: DayRange { first: 1, end: 2 } },
   ]
 }
 

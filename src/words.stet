@@ -50,17 +50,18 @@ pub fn has_number_before_comma(text: Str) -> Bool {
   })
 }
 
-pub type Words { line: Int, words: List<Text>, at: Size = 0 }
+// A line that's being read, with its number in the file.
+pub type Words { pub readonly number: Int, words: List<Text>, at: Size = 0 }
 
-pub fn Words.new(line: Int, text: Str) -> Words {
-  Words { line, words: text.replace(",", " ").words().map(word => unicode.lower(word)) }
+pub fn Words.new(number: Int, text: Str) -> Words {
+  Words { number, words: text.replace(",", " ").words().map(word => unicode.lower(word)) }
 }
 
 pub fn Words.peek(self) -> Str? { @words.get(@at) }
 
 pub fn Words.skip(edit self) { @at += 1 }
 
-pub fn Words.mistake(self, message: Str) -> Mistake { Mistake { line: @line, message } }
+pub fn Words.mistake(self, message: Str) -> Mistake { Mistake { line: @number, message } }
 
 pub fn Words.expected(self, what: Str) -> Mistake {
   found = if @peek() is some(word) { "found \"{word}\"" } else { "nothing follows" }
