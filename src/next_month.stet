@@ -5,6 +5,7 @@ import ./rules { Duty, Rule }
 import ./words { Mistake }
 import ./worked { Worked }
 
+// The claims spell out 28 and 10,000 to pin them, and so take no limit from the code they check.
 const usual_days_kept = 28
 
 spec fn goes_back_enough(rules: [Rule], past: Past) -> Bool {

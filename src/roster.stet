@@ -42,6 +42,7 @@ pub fn parse(book: Rulebook, text: Str) -> RosterFile {
       == words.lines(text).size
   }
 
+  // The limit is spelled out to pin it, so that a slip in the constant fails the proof.
   claim if succeeds {
     every member in result.crew {
       member.past.days.size <= 10_000 and member.slots.size <= 10_000
