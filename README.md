@@ -1,25 +1,78 @@
 # Crew Rules to Lookup
 
-`crew-rules` compiles offshore work and rest rules into the smallest table of the duties that a crew
-member may take next, and uses it to show what can go on the blank days of a roster, or to fill them.
-At a month's end, it starts the next roster from the one that was worked.
+`crew-rules` is for a coordinator who plans an offshore crew's work and rest. You write your company's
+rules in one file, and a roster with some blank days in another. It shows which duties each person
+may take on those days, so that the whole roster keeps to the rules.
 
-    stet build
-    tmp/main table examples/small.rules
-    tmp/main options examples/trinidad.rules examples/march.roster
-    tmp/main fill examples/trinidad.rules examples/manned.roster > worked.roster
-    tmp/main next examples/trinidad.rules worked.roster 30
-
-It exits with 1 if `options` or `fill` can't complete someone's roster, or `fill` leaves a need short.
-It exits with 2 for a mistake in a file or on the command line, and with 3 if its output was lost.
-
-## Rules
+## A first example
+The rules are in examples/small.rules:
 
     duties day night rest
     at most 3 day or night in a row
     after night take 2 rest
 
-`table` turns those into this. Start at state 0, and look up each day's duty to find the next state.
+The roster is in examples/small.roster. The days that Anil has just had come before the `|`, and the
+five days to plan come after it. A `?` is a blank day, and a number repeats what follows it.
+
+    Anil: 2 rest, night, rest | 2 ?, 2 day, ?
+
+From the project's top folder, build the program and ask for his options:
+
+    stet build
+    tmp/main options examples/small.rules examples/small.roster
+
+The second command prints:
+
+    Anil
+      Owed at the start: 1 day for line 3 (after night take 2 rest)
+      days  written  may take
+      1     ?        rest
+      2     ?        day or rest
+      3-4   day      day
+      5     ?        day or night or rest
+
+He has to rest on day 1, since he has had only one day of rest since his night. He isn't offered a
+night on day 2, since he would then be owed rest on days 3 and 4, which are already taken.
+
+## Commands
+| Command | What it does |
+|-|-|
+| `options RULES ROSTER` | It shows the duties that each day may have. |
+| `table RULES` | It prints the smallest table of the duties that someone may take next. |
+| `fill RULES ROSTER` | It fills the blank days, and shows where you're short of people. |
+| `next RULES ROSTER DAYS` | It starts the next roster from the one that was worked. |
+
+The program exits with 1 if `options` or `fill` can't complete someone's roster, or `fill` leaves a
+need short. It exits with 2 for a mistake in a file or on the command line, and with 3 if its output
+was lost. Otherwise it exits with 0, even if it gives a warning, or tells of a breach or a dead end.
+
+Its main answers are proved to follow from your rules, but reading the files and printing the answers
+are only tested. [What's proved](#whats-proved) says more, and [Limits](#limits) says what to watch for.
+
+## Rules
+A rules file has these kinds of line.
+
+| Line | Meaning |
+|-|-|
+| `duties day night travel rest` | Each day has one of these. This line comes first. |
+| `offshore means day or night` | This names a group, for the lines below it. |
+| `at most 14 offshore in a row` | No run is longer. |
+| `at least 2 rest in a row` | A run that has begun can't end sooner. |
+| `after night take 2 rest` | When a run of nights ends, the next 2 days are rest. |
+| `after night take 2 rest before offshore` | When it ends, there's no offshore day until there have been 2 of rest. Other duties, such as travel, may come before or between them. |
+| `after 8 offshore take 7 rest before offshore` | This is the same, but only for a run of 8 days or more. |
+| `between offshore and rest take 1 travel` | Going either way needs at least 1 day of travel first. No duty may be on both sides. |
+
+Wherever a rule names a duty, it can name a group, or several with `or`. In both kinds of file, `#`
+begins a comment, and case doesn't matter. Nor do commas, except after a number in a person's days.
+
+The rules are compiled into a lookup table, which you can print:
+
+    tmp/main table examples/small.rules
+
+It prints:
+
+    7 states. Each cell is the state after that duty, or - if the duty isn't allowed.
 
     state  day  night  rest  first reached by
         0    1      2     0  fresh
@@ -30,19 +83,7 @@ It exits with 2 for a mistake in a file or on the command line, and with 3 if it
         5    -      -     0  fresh, 1 night, 1 rest
         6    -      -     5  fresh, 2 day, 1 night
 
-| Line | Meaning |
-|-|-|
-| `duties day night travel rest` | Each day has one of these. This line comes first. |
-| `offshore means day or night` | Names a group, for the lines below it. |
-| `at most 14 offshore in a row` | No run is longer. |
-| `at least 2 rest in a row` | A run that has begun can't end sooner. |
-| `after night take 2 rest` | When a run of nights ends, the next 2 days are rest. |
-| `after night take 2 rest before offshore` | When it ends, there's no offshore day until there have been 2 of rest. Other duties, such as travel, may come before or between them. |
-| `after 8 offshore take 7 rest before offshore` | The same, but only for a run of 8 days or more. |
-| `between offshore and rest take 1 travel` | Going either way needs at least 1 day of travel first. No duty may be on both sides. |
-
-Wherever a rule names a duty, it can name a group, or several with `or`. In both kinds of file, `#`
-begins a comment, and case doesn't matter. Nor do commas, except after a number in a person's days.
+Start at state 0, and look up each day's duty to find the next state.
 
 If someone who keeps to the rules can be left with no duty at all, every command warns you and shows
 how. Otherwise, if they can reach a point after which some duty can never be taken, it warns of the
@@ -53,10 +94,15 @@ first such row of the table:
 ## Rosters
 Each crew member has a line, with the days just before the roster, a `|`, and the days to plan. A
 `?` is a blank day, a group is a day that's partly decided, and a number repeats what follows it.
+This is Keisha's line in examples/march.roster:
 
     Keisha: 7 rest, travel, 10 day, travel, 4 rest | 4 ?, offshore, 5 ?
 
-With examples/trinidad.rules, `options` prints:
+That roster goes with the Trinidad example's rules, which are made up:
+
+    tmp/main options examples/trinidad.rules examples/march.roster
+
+It prints a report for each of three people, and this is hers:
 
     Keisha
       Owed at the start: 3 days for line 11 (after 8 offshore take 7 rest before offshore)
@@ -83,7 +129,7 @@ If every way to complete it does, even with no days to plan, there's one line in
     Every way to fill this roster leads to a dead end after it.
 
 The days owed for one line don't add up. If it has some owed at the start and some when this run
-ends, the count starts again when the run ends.
+ends, the count starts again at the full number when the run ends.
 
 A person can have only one line. Names are compared without their case, spaces, commas, invisible
 marks, control characters or U+FFFD, and with ’ taken as '. So `J.R. O’Neil` is `J. R. O'Neil`. A name
@@ -104,13 +150,16 @@ may come anywhere in a roster file, and don't change what `options` answers.
 
 | Line | Meaning |
 |-|-|
-| `prefer rest` | What spare people take. `fill` needs this line, and there can be only one. |
+| `prefer rest` | Spare people take this duty. `fill` needs this line, and there can be only one. |
 | `need 2 day` | At least 2 people have that duty, on each day of the longest roster. |
-| `need 1 day or night on 8-14` | The same, for one day or a range. Each day has to be in someone's roster. |
+| `need 1 day or night on 8-14` | This is the same, for one day or a range. Each day has to be in someone's roster. |
 
 Both take groups and `or`. A person counts toward every need that their duty fits, and toward none
-after their roster ends. A line with a colon is always a person's. For examples/manned.roster, `fill`
-prints:
+after their roster ends. A line with a colon is always a person's. This fills ten days for three people:
+
+    tmp/main fill examples/trinidad.rules examples/manned.roster
+
+It prints:
 
     prefer rest
     need 1 day
@@ -145,6 +194,8 @@ people together might leave fewer places short.**
 
     tmp/main fill examples/trinidad.rules examples/april.roster > worked.roster
 
+That file then holds:
+
     prefer rest
     need 1 day
     need 1 night on 1-4
@@ -156,6 +207,8 @@ people together might leave fewer places short.**
 At the month's end, correct that file to what was really worked, and start May from it:
 
     tmp/main next examples/trinidad.rules worked.roster 31 > may.roster
+
+The new file holds:
 
     prefer rest
     need 1 day
@@ -193,6 +246,15 @@ These come in order of people and then of lines, after any warning about the rul
 the file, and exits with 0. A file that's refused gets none.
 
 ## What's proved
+The table is proved to accept exactly the rosters that your rules do, and to be as small as it can be.
+A duty is proved to be offered just if the whole roster can be completed with it, counting any rest
+that's owed at the start. `fill` is proved to keep to the rules and to tell of every shortage. `next`
+is proved to carry over all that's owed, and to make up no breach.
+
+Reading the two files, and putting the answers into words, are only tested. `stet prove` checks the
+proofs, and `stet test --scripts` runs the tests.
+
+### The proofs in detail
 These hold for any rules and any roster, from when the files have been read until the answer is put
 into words. They don't say that the program finishes. They take every `fresh` as true, even one that
 `next` added. What a rule means is defined in src/rules.stet, by the days themselves.
@@ -242,6 +304,7 @@ into words. They don't say that the program finishes. They take every `fresh` as
 - **`next` accepts only finished rosters,** with one duty for each day, and all of the same length.
   It accepts all of those in which nobody's past and roster come to more than 10,000 days.
 
+### What's only tested
 These are only tested, mostly by running the commands on random files with three to six duties, and
 comparing what they print with a slow, plain reading of the rules:
 - Reading the two files, which includes finding where lines and comments end, turning a `between`

@@ -4,7 +4,25 @@ import server/scenarios { CommandResult, run_command }
 import ../drawn_roster { DrawnMember }
 import ../drawn_rules { RulesFile }
 import ../main { options, unpadded_lines, with_rules }
-import ./samples { hitch_rules, march_roster, short_runs, small_rules, trinidad_rules }
+import ./samples {
+  hitch_rules, march_roster, short_runs, small_roster, small_rules, trinidad_rules,
+}
+
+test "prints README.md's first example" with scenarios {
+  expected = """
+    Anil
+      Owed at the start: 1 day for line 3 (after night take 2 rest)
+      days  written  may take
+      1     ?        rest
+      2     ?        day or rest
+      3-4   day      day
+      5     ?        day or night or rest
+
+    """
+  with_rules(small_rules, () => {
+    expect options(small_roster) == CommandResult { stdout: expected }
+  })
+}
 
 test "shows what each member owes and may take" with scenarios {
   expected = """

@@ -2,6 +2,7 @@
 
 pub const small_rules: [u8] = embed "../../examples/small.rules"
 pub const trinidad_rules: [u8] = embed "../../examples/trinidad.rules"
+pub const small_roster: [u8] = embed "../../examples/small.roster"
 pub const march_roster: [u8] = embed "../../examples/march.roster"
 pub const manned_roster: [u8] = embed "../../examples/manned.roster"
 pub const april_roster: [u8] = embed "../../examples/april.roster"

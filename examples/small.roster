@@ -1,0 +1,1 @@
+Anil: 2 rest, night, rest | 2 ?, 2 day, ?
