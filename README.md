@@ -322,7 +322,17 @@ comparing what they print with a slow, plain reading of the rules:
 - That a past which goes back far enough is accepted, and that the program's checks on its own
   work, such as the one on merging, never do stop it.
 
-## Size
+## Limits
+- `fill` doesn't look past the roster's end, so day 1 of the next month is often short. It helps to
+  plan one more day, and drop it before you run `next`.
+- The Trinidad example allows work with no rest day, since travel ends a run offshore. `fill` makes
+  use of that, as it does in Anil's April above.
+- `after 6 work take 1 rest` waits for the run to end, and doesn't limit it. For that, you need
+  `at most 6 work in a row`. A rule that forbids nothing gets no warning.
+- A duty's or a group's name is refused if it has a capital İ, or an accent that's stored as a
+  separate mark.
+
+### Size and speed
 A crew member may have 10,000 days in all before the `|`, and 10,000 after it. A number in a rule
 may be up to 1,000,000, and a need may be for up to 10,000 people. More is refused. Write numbers
 without commas.
@@ -332,6 +342,9 @@ it for 1,000 people takes under a second. Debts that can run side by side multip
 table of 1.3 million took 5 seconds and 1.2 GB. Blank days cost more with a large table: with
 147,000 states, a blank year took over half a second for each person. If the table has a dead end,
 each roster is worked through twice.
+
+A whole company's rules can take seconds for each person's blank year. One long limit added to them,
+such as `at most 180 work or rest in a row`, can make any command take minutes and gigabytes.
 
 With the example's rules, `fill` takes under a second for a year for 100 people. It works through
 each roster again in every round, so with a large table it takes several times as long as `options`.
