@@ -92,6 +92,5 @@ pub fn Worked.first_breach(self, parts: [Rule]) -> Size? {
 
   past = @whole.days[..@roster_start]
   month = @whole.days[@roster_start..]
-  prove past + month == @whole.days
   parts.filter_map(part => counter.first_breach(part, past, month)).min()
 }

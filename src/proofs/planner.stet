@@ -20,6 +20,7 @@ proof fn escapes_are_exact(
     lookup.accepts(end, later.days)
       == permits(rules, duty_count, member.past.days, roster + later.days)
   } by {
+    // The table is only known to be exact from the start, so the days are taken as one roster.
     whole = AnyRoster { days: roster + later.days }
     walk_joined(lookup, start, roster, later.days, later.days.size)
     prove lookup.accepts(start, whole.days) == lookup.accepts(end, later.days)
